@@ -1,0 +1,61 @@
+// Cases, and the conditions that a rule can ask of one.
+
+// NaN isn't equal to itself, so a case that held one could be approved with two outcomes. Infinity
+// has no place in JSON. Check a number from outside with Number.of.
+pub type Number = F64 where it.is_finite()
+
+pub type Value = text(Text) | number(Number) | flag(Bool)
+
+// Something to be judged. Two cases are identical if they have the same features, in any order.
+pub data Case { features: Map<Text, Value> }
+
+pub data RepeatedFeature { name: Text }
+
+RepeatedFeature is Shown {
+  fn text(self) -> Text { "the case has the feature {@name} twice" }
+}
+
+// Fails if a name is given twice, since keeping either value would be a guess.
+pub fn Case.of(features: [(Str, Value)]) -> Case fails RepeatedFeature {
+  var case = Case { features: Map() }
+  for (name, value) in features {
+    if case.features.put(name, value) is not none { fail RepeatedFeature { name } }
+  }
+
+  case
+}
+
+// A feature that a case doesn't have passes only `missing`, and only a number passes a comparison.
+pub type Test =
+  | equals(Value)
+  | differs(Value)
+  | below(Number)
+  | at_most(Number)
+  | at_least(Number)
+  | above(Number)
+  | present
+  | missing
+
+pub data Condition { feature: Text, test: Test }
+
+pub fn Condition.new(take feature: Text, take test: Test) -> Condition {
+  Condition { feature, test }
+}
+
+pub fn Case.meets(self, condition: Condition) -> Bool {
+  value = @features.get(condition.feature) else return condition.test is :missing
+  match condition.test {
+    :equals(other) => value == other
+    :differs(other) => value != other
+    :below(limit) => value is :number(number) and number < limit
+    :at_most(limit) => value is :number(number) and number <= limit
+    :at_least(limit) => value is :number(number) and number >= limit
+    :above(limit) => value is :number(number) and number > limit
+    :present => true
+    :missing => false
+  }
+}
+
+pub fn Case.meets_all(self, conditions: [Condition]) -> Bool {
+  conditions.all(condition => @meets(condition))
+}
