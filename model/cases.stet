@@ -1,5 +1,7 @@
 // Cases, and the conditions that a rule can ask of one.
 
+import json
+
 // NaN isn't equal to itself, so a case that held one could be approved with two outcomes. Infinity
 // has no place in JSON. Check a number from outside with Number.of.
 pub type Number = F64 where it.is_finite()
@@ -58,4 +60,36 @@ pub fn Case.meets(self, condition: Condition) -> Bool {
 
 pub fn Case.meets_all(self, conditions: [Condition]) -> Bool {
   conditions.all(condition => @meets(condition))
+}
+
+// A text is quoted, so that "5" can't be mistaken for the number 5.
+pub Value is Shown {
+  fn text(self) -> Text {
+    match self {
+      :text(text) => json.quote(text)
+      :number(number) => "{number}"
+      :flag(flag) => "{flag}"
+    }
+  }
+}
+
+pub Case is Shown {
+  fn text(self) -> Text {
+    "({@features.map((name, value) => "{name} = {value}").join(", ")})"
+  }
+}
+
+pub Condition is Shown {
+  fn text(self) -> Text {
+    match @test {
+      :equals(value) => "{@feature} = {value}"
+      :differs(value) => "{@feature} != {value}"
+      :below(limit) => "{@feature} < {limit}"
+      :at_most(limit) => "{@feature} <= {limit}"
+      :at_least(limit) => "{@feature} >= {limit}"
+      :above(limit) => "{@feature} > {limit}"
+      :present => "{@feature} is present"
+      :missing => "{@feature} is missing"
+    }
+  }
 }

@@ -46,3 +46,13 @@ test "neither the order of features nor the sign of a zero tells cases apart" {
 
 expect Case.of([("a", :flag(true)), ("a", :flag(false))]) fails RepeatedFeature { name: "a" }
 expect Number.of(0.0 / 0.0) is none and Number.of(F64.infinity()) is none
+
+test "a case prints its features in the order that they were given" {
+  case = Case.of([("size", :number(2.5)), ("code", :text(`"5"`)), ("ripe", :flag(true))])
+  expect "{case}" == `(size = 2.5, code = "\"5\"", ripe = true)`
+}
+
+test "a condition prints as an expert would write it" {
+  expect tests.map(test => "{Condition("x", test)}")
+    == ["x = 5", "x != 5", "x < 5", "x <= 5", "x >= 5", "x > 5", "x is present", "x is missing"]
+}
