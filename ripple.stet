@@ -3,6 +3,7 @@
 pub module
 
 import ./model/cases
+import ./model/tree
 
 pub type Number = cases.Number
 pub type Value = cases.Value
@@ -10,3 +11,5 @@ pub type Case = cases.Case
 pub type RepeatedFeature = cases.RepeatedFeature
 pub type Test = cases.Test
 pub type Condition = cases.Condition
+pub type RuleId = tree.RuleId
+pub type Rule = tree.Rule
