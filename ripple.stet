@@ -3,7 +3,7 @@
 pub module
 
 import ./model/cases
-import ./model/tree
+import ./model/tree { Tree }
 
 pub type Number = cases.Number
 pub type Value = cases.Value
@@ -13,3 +13,95 @@ pub type Test = cases.Test
 pub type Condition = cases.Condition
 pub type RuleId = tree.RuleId
 pub type Rule = tree.Rule
+
+// A case that the expert has approved, and the outcome that it has to keep.
+pub data Approval { case: Case, outcome: Text }
+
+pub type Refusal =
+  // An identical case was approved with another outcome.
+  | conflict(Approval)
+  // The rules give the case this other outcome, so it needs a correction and not an approval.
+  | misjudged(Text)
+  // The rules already give the case that outcome, so it needs an approval and not a correction.
+  | already_right
+  // An exception with no conditions would hide the rule that it's attached to.
+  | no_conditions
+  // This condition isn't true of the case that's being corrected.
+  | not_met(Condition)
+  // This approved case meets all of the conditions too, and would lose its outcome.
+  | disturbs(Approval)
+
+pub Refusal is Shown {
+  fn text(self) -> Text {
+    match self {
+      :conflict(approval) => "{approval.case} is already approved as {approval.outcome}"
+      :misjudged(outcome) => "the rules say {outcome}, so the case needs a correction"
+      :already_right => "the rules already give the case that outcome"
+      :no_conditions => "an exception needs at least one condition"
+      :not_met(condition) => "{condition} isn't true of the case"
+      :disturbs(approval) => "that would disturb {approval.case}, approved as {approval.outcome}"
+    }
+  }
+}
+
+// `approved[id]` has the approved cases whose reasoning ends at rule `id`, oldest first. They never
+// move to another rule, since an exception that would take one of them is refused.
+pub type Rules { tree: Tree, approved: List<List<Case>> }
+
+// Returns rules that give every case the same outcome.
+pub fn Rules.new(take default_outcome: Text) -> Rules {
+  Rules { tree: Tree(default_outcome), approved: [[]] }
+}
+
+// Returns the outcome that the rules give a case.
+pub fn Rules.judge(self, case: Case) -> Str { @tree.rules[@tree.last_rule(case)].outcome }
+
+// Records that a case was judged rightly, so that no later correction can change its outcome.
+// Approving it again changes nothing.
+pub fn Rules.approve(edit self, case: Case, outcome: Str) fails Refusal {
+  spot = @tree.last_rule(case)
+  given = @tree.rules[spot].outcome
+  is_known = @approved[spot].has(case)
+  if given != outcome {
+    fail if is_known { :conflict(Approval { case, outcome: given }) } else { :misjudged(given) }
+  }
+
+  if not is_known { @approved[spot].push(case) }
+}
+
+// Gives a misjudged case its right outcome, by a new exception to the rule where its reasoning
+// ended, and approves it. The exception applies to cases that meet all of the conditions.
+pub fn Rules.correct(edit self, case: Case, outcome: Str, conditions: [Condition]) -> RuleId
+    fails Refusal {
+  spot = @spot_to_correct(case, outcome)
+  if conditions.is_empty() { fail :no_conditions }
+  if conditions.first_where(condition => not case.meets(condition)) is some(condition) {
+    fail :not_met(condition)
+  }
+
+  if @approved[spot].first_where(other => other.meets_all(conditions)) is some(other) {
+    fail :disturbs(Approval { case: other, outcome: @tree.rules[spot].outcome })
+  }
+
+  @approved.push([case])
+  @tree.attach(spot, conditions, outcome, case)
+}
+
+// Returns the rule where the reasoning about a case ends, if the case may be given this outcome.
+fn Rules.spot_to_correct(self, case: Case, outcome: Str) -> RuleId fails Refusal {
+  spot = @tree.last_rule(case)
+  given = @tree.rules[spot].outcome
+  if given == outcome { fail :already_right }
+  if @approved[spot].has(case) { fail :conflict(Approval { case, outcome: given }) }
+  spot
+}
+
+// Returns every rule. A rule's id is its position.
+pub fn Rules.all(self) -> [Rule] { @tree.rules }
+
+// Returns the approved cases whose reasoning ends at a rule, oldest first.
+pub fn Rules.approved_at(self, id: RuleId) -> [Case] {
+  require id < @all().size
+
+  @approved[id]
+}
