@@ -3,6 +3,7 @@
 pub module
 
 import ./model/cases
+import ./model/offers { separating }
 import ./model/tree { Tree }
 
 pub type Number = cases.Number
@@ -13,6 +14,7 @@ pub type Test = cases.Test
 pub type Condition = cases.Condition
 pub type RuleId = tree.RuleId
 pub type Rule = tree.Rule
+pub type Offer = offers.Offer
 
 // A case that the expert has approved, and the outcome that it has to keep.
 pub data Approval { case: Case, outcome: Text }
@@ -67,6 +69,12 @@ pub fn Rules.approve(edit self, case: Case, outcome: Str) fails Refusal {
   }
 
   if not is_known { @approved[spot].push(case) }
+}
+
+// Returns the features that separate a misjudged case from the approved cases at the rule where its
+// reasoning ended, starting with those that rule out the most. Pass some of them to `correct`.
+pub fn Rules.offers(self, case: Case, outcome: Str) -> List<Offer> fails Refusal {
+  separating(case, @approved[@spot_to_correct(case, outcome)])
 }
 
 // Gives a misjudged case its right outcome, by a new exception to the rule where its reasoning
