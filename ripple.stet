@@ -58,6 +58,9 @@ pub fn Rules.new(take default_outcome: Text) -> Rules {
 // Returns the outcome that the rules give a case.
 pub fn Rules.judge(self, case: Case) -> Str { @tree.rules[@tree.last_rule(case)].outcome }
 
+// Returns the rules that applied to a case, from the default to the one that gave its outcome.
+pub fn Rules.explain(self, case: Case) -> List<RuleId> { @tree.path_to(@tree.last_rule(case)) }
+
 // Records that a case was judged rightly, so that no later correction can change its outcome.
 // Approving it again changes nothing.
 pub fn Rules.approve(edit self, case: Case, outcome: Str) fails Refusal {
@@ -112,4 +115,9 @@ pub fn Rules.approved_at(self, id: RuleId) -> [Case] {
   require id < @all().size
 
   @approved[id]
+}
+
+// Prints as an outline, with a line for each rule.
+pub Rules is Shown {
+  fn text(self) -> Text { @tree.outline() }
 }

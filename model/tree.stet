@@ -51,3 +51,35 @@ pub fn Tree.attach(
   @exceptions[parent].push(id)
   id
 }
+
+// Returns the rules that lead from the default to this one, including both.
+pub fn Tree.path_to(self, id: RuleId) -> List<RuleId> {
+  require id < @rules.size
+
+  var path: List<RuleId> = [id], at = id
+  while @rules[at].parent is some(parent) {
+    path.push(parent)
+    at = parent
+  }
+
+  path.reverse()
+  path
+}
+
+pub Rule is Shown {
+  fn text(self) -> Text {
+    if @parent is none { return "by default {@outcome}" }
+    "if {@conditions.map(condition => "{condition}").join(" and ")} then {@outcome}"
+  }
+}
+
+// Returns a line for each rule, with its exceptions indented below it in the order they're tried.
+pub fn Tree.outline(self) -> Text {
+  var lines = List<Text>(), pending: List<(RuleId, Size)> = [(0, 0)]
+  while pending.pop() is some((id, depth)) {
+    lines.push("{"  ".repeat(depth)}{id}: {@rules[id]}")
+    for exception in reverse @exceptions[id] { pending.push((exception, depth + 1)) }
+  }
+
+  lines.join("\n")
+}

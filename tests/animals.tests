@@ -21,3 +21,11 @@ pub fn first_rules() -> Rules {
   _ = rules.correct(crow(), "bird", [flies()])
   rules
 }
+
+// The first rules, after corrections for the emu (rule 2) and the bat (rule 3).
+pub fn grown_rules() -> Rules {
+  var rules = first_rules()
+  _ = rules.correct(emu(), "bird", [has_skin("feathers")])
+  _ = rules.correct(bat(), "mammal", [has_skin("fur"), Condition("kg", :below(2.0))])
+  rules
+}

@@ -157,6 +157,7 @@ test "a session of approvals and corrections agrees with the model" {
     expect model.approvals.all(approval => rules.judge(approval.case) == approval.outcome)
     unseen = draw_case(edit rng)
     expect rules.judge(unseen) == model.judge(unseen)
+    expect rules.explain(unseen).map(id => Int(id)) == model.path(unseen)
   }
 
   expect rules.all().size == model.rules.size and model.rules.size > 5
