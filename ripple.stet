@@ -2,6 +2,7 @@
 
 pub module
 
+import json { Json }
 import ./model/cases
 import ./model/offers { separating }
 import ./model/tree { Tree }
@@ -120,4 +121,55 @@ pub fn Rules.approved_at(self, id: RuleId) -> [Case] {
 // Prints as an outline, with a line for each rule.
 pub Rules is Shown {
   fn text(self) -> Text { @tree.outline() }
+}
+
+// What's saved is the expert's decisions and not the tree. Loading makes them again, so a damaged
+// or edited file gets the same checks as the expert did.
+data Saved { default_outcome: Text, corrections: List<Correction>, approvals: List<Approval> }
+data Correction { case: Case, outcome: Text, conditions: List<Condition> }
+Saved is Json { is_saved = true }
+
+// A saved decision about this case can't be made again, given the ones before it.
+pub data Inconsistent { case: Case, refusal: Refusal }
+
+pub Inconsistent is Shown {
+  fn text(self) -> Text { "the saved decision about {@case} is refused: {@refusal}" }
+}
+
+// Returns the rules and all of their approved cases as JSON, which `from_json` reads.
+pub fn Rules.to_json(self) -> Text {
+  var saved = Saved { default_outcome: @all()[0].outcome, corrections: [], approvals: [] }
+  for id, rule in @all() {
+    if rule.cornerstone is some(case) {
+      saved.corrections.push(Correction {
+        case,
+        outcome: rule.outcome,
+        conditions: rule.conditions,
+      })
+    }
+
+    for case in @approved_at(id) {
+      saved.approvals.push(Approval { case, outcome: rule.outcome })
+    }
+  }
+
+  json.encode(saved)
+}
+
+pub fn Rules.from_json(source: [u8]) -> Rules fails json.Error | Inconsistent {
+  saved = json.decode_saved<Saved>(source)
+  var rules = Rules(saved.default_outcome)
+  for each in saved.corrections {
+    _ = rules.correct(each.case, each.outcome, each.conditions) catch refusal {
+      fail Inconsistent { case: each.case, refusal }
+    }
+  }
+
+  for each in saved.approvals {
+    rules.approve(each.case, each.outcome) catch refusal {
+      fail Inconsistent { case: each.case, refusal }
+    }
+  }
+
+  rules
 }

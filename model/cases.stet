@@ -1,6 +1,6 @@
 // Cases, and the conditions that a rule can ask of one.
 
-import json
+import json { Json }
 
 // NaN isn't equal to itself, so a case that held one could be approved with two outcomes. Infinity
 // has no place in JSON. Check a number from outside with Number.of.
@@ -93,3 +93,37 @@ pub Condition is Shown {
     }
   }
 }
+
+// In JSON a case is a plain object, such as {"skin":"fur","kg":20,"flies":false}.
+pub Case is Json
+
+pub Case is StandIn {
+  fn stand_in(self) -> Map<Text, Value> { copy @features }
+  fn from_stand_in(take features: Map<Text, Value>) -> Case? { Case { features } }
+}
+
+// An untagged variant can't hold both a text and an F64, whose NaN would be written as a string.
+type JsonValue = text(Text) | number(json.Number) | flag(Bool)
+pub JsonValue is Json { tag = :untagged }
+
+pub Value is StandIn {
+  fn stand_in(self) -> JsonValue {
+    match self {
+      :text(text) => :text(text)
+      :number(number) => :number(json.Number.of("{number}") else panic("a Number is finite"))
+      :flag(flag) => :flag(flag)
+    }
+  }
+
+  rejection = "must fit in a 64-bit float"
+
+  fn from_stand_in(take value: JsonValue) -> Value? {
+    match take value {
+      :text(text) => :text(text)
+      :number(number) => :number(try Number.of(try number.float()))
+      :flag(flag) => :flag(flag)
+    }
+  }
+}
+
+pub Condition is Json

@@ -160,6 +160,7 @@ test "a session of approvals and corrections agrees with the model" {
     expect rules.explain(unseen).map(id => Int(id)) == model.path(unseen)
   }
 
+  expect Rules.from_json(rules.to_json()) == rules
   expect rules.all().size == model.rules.size and model.rules.size > 5
   for id in 0..model.rules.size {
     at_rule = model.approvals.filter(approval => model.spot(approval.case) == id)

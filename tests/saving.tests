@@ -1,0 +1,74 @@
+import json
+import ripple { Case, Condition, Inconsistent, Rules }
+import ./animals { bat, crow, dog, first_rules, grown_rules, has_skin }
+
+const saved_dog = `{"skin":"fur","flies":false,"kg":20}`
+const saved_crow = `{"skin":"feathers","flies":true,"kg":0.5}`
+const saved_flies = `{"feature":"flies","test":{"equals":true}}`
+
+fn saved_first_rules() -> Text {
+  `{"default_outcome":"mammal","corrections":[`
+    + `{"case":`
+    + saved_crow
+    + `,"outcome":"bird","conditions":[`
+    + saved_flies
+    + `]}`
+    + `],"approvals":[`
+    + `{"case":`
+    + saved_dog
+    + `,"outcome":"mammal"},{"case":`
+    + saved_crow
+    + `,"outcome":"bird"}]}`
+}
+
+test "the saved form stays the same" {
+  expect first_rules().to_json() == saved_first_rules()
+  expect Rules.from_json(saved_first_rules()) == first_rules()
+}
+
+test "loaded rules still protect their approved cases" {
+  var rules = Rules.from_json(first_rules().to_json())
+  expect rules.correct(bat(), "mammal", [Condition("kg", :below(1.0))]) fails :disturbs(_)
+  expect Rules.from_json(grown_rules().to_json()) == grown_rules()
+}
+
+test "any case and condition reads back" (case: Case, condition: Condition, outcome: Text) {
+  var rules = Rules("not {outcome}")
+  if case.meets(condition) {
+    _ = rules.correct(case, outcome, [condition])
+  } else {
+    rules.approve(case, "not {outcome}")
+  }
+
+  expect Rules.from_json(rules.to_json()) == rules
+}
+
+test "a number reads back exactly" {
+  number = each(0.1 + 0.2, -1e-7, 1e21, 5e-324, F64.max_value(), 9007199254740994.0)
+  var rules = Rules("no")
+  _ = rules.correct(Case.of([("x", :number(number))]), "yes", [Condition("x", :at_most(number))])
+  expect Rules.from_json(rules.to_json()) == rules
+}
+
+test "a file that was edited to disturb an approved case is refused" {
+  edited = saved_first_rules().replace(saved_flies, `{"feature":"flies","test":"present"}`)
+  expect Rules.from_json(edited) fails Inconsistent { case: dog(), refusal: :misjudged("bird") }
+}
+
+test "a file that gives one case two outcomes is refused" {
+  edited = saved_first_rules().replace(saved_dog, saved_crow)
+  expect Rules.from_json(edited) fails Inconsistent { refusal: :conflict(_), .. }
+}
+
+test "a file that was cut short is refused" {
+  saved = saved_first_rules()
+  for size in 0..saved.size {
+    expect Rules.from_json(saved.bytes[..size]) fails json.Error { .. }
+  }
+}
+
+test "a case is read from a plain object" {
+  expect json.decode<Case>(saved_crow) == crow()
+  bad = each(`{"a":1,"a":2}`, `{"a":null}`, `{"a":[1]}`, `{"a":1e999}`)
+  expect json.decode<Case>(bad) fails json.Error { .. }
+}
