@@ -3,6 +3,7 @@
 pub module
 
 import json { Json }
+import ./model/case_set { CaseSet }
 import ./model/cases
 import ./model/offers { separating }
 import ./model/tree { Tree }
@@ -49,11 +50,11 @@ pub Refusal is Shown {
 
 // `approved[id]` has the approved cases whose reasoning ends at rule `id`, oldest first. They never
 // move to another rule, since an exception that would take one of them is refused.
-pub type Rules { tree: Tree, approved: List<List<Case>> }
+pub type Rules { tree: Tree, approved: List<CaseSet> }
 
 // Returns rules that give every case the same outcome.
 pub fn Rules.new(take default_outcome: Text) -> Rules {
-  Rules { tree: Tree(default_outcome), approved: [[]] }
+  Rules { tree: Tree(default_outcome), approved: [CaseSet()] }
 }
 
 // Returns the outcome that the rules give a case.
@@ -67,18 +68,15 @@ pub fn Rules.explain(self, case: Case) -> List<RuleId> { @tree.path_to(@tree.las
 pub fn Rules.approve(edit self, case: Case, outcome: Str) fails Refusal {
   spot = @tree.last_rule(case)
   given = @tree.rules[spot].outcome
-  is_known = @approved[spot].has(case)
-  if given != outcome {
-    fail if is_known { :conflict(Approval { case, outcome: given }) } else { :misjudged(given) }
-  }
-
-  if not is_known { @approved[spot].push(case) }
+  if given == outcome { return @approved[spot].add(case) }
+  if @approved[spot].cases.has(case) { fail :conflict(Approval { case, outcome: given }) }
+  fail :misjudged(given)
 }
 
 // Returns the features that separate a misjudged case from the approved cases at the rule where its
 // reasoning ended, starting with those that rule out the most. Pass some of them to `correct`.
 pub fn Rules.offers(self, case: Case, outcome: Str) -> List<Offer> fails Refusal {
-  separating(case, @approved[@spot_to_correct(case, outcome)])
+  separating(case, @approved[@spot_to_correct(case, outcome)].cases)
 }
 
 // Gives a misjudged case its right outcome, by a new exception to the rule where its reasoning
@@ -91,11 +89,13 @@ pub fn Rules.correct(edit self, case: Case, outcome: Str, conditions: [Condition
     fail :not_met(condition)
   }
 
-  if @approved[spot].first_where(other => other.meets_all(conditions)) is some(other) {
+  if @approved[spot].cases.first_where(other => other.meets_all(conditions)) is some(other) {
     fail :disturbs(Approval { case: other, outcome: @tree.rules[spot].outcome })
   }
 
-  @approved.push([case])
+  var approved = CaseSet()
+  approved.add(case)
+  @approved.push(approved)
   @tree.attach(spot, conditions, outcome, case)
 }
 
@@ -104,7 +104,7 @@ fn Rules.spot_to_correct(self, case: Case, outcome: Str) -> RuleId fails Refusal
   spot = @tree.last_rule(case)
   given = @tree.rules[spot].outcome
   if given == outcome { fail :already_right }
-  if @approved[spot].has(case) { fail :conflict(Approval { case, outcome: given }) }
+  if @approved[spot].cases.has(case) { fail :conflict(Approval { case, outcome: given }) }
   spot
 }
 
@@ -115,7 +115,7 @@ pub fn Rules.all(self) -> [Rule] { @tree.rules }
 pub fn Rules.approved_at(self, id: RuleId) -> [Case] {
   require id < @all().size
 
-  @approved[id]
+  @approved[id].cases
 }
 
 // Prints as an outline, with a line for each rule.

@@ -1,0 +1,17 @@
+test "identical cases are kept once" {
+  first = Case.of([("a", :number(0.0)), ("b", :text("x"))])
+  var set = CaseSet()
+  set.add(first)
+  set.add(Case.of([("b", :text("x")), ("a", :number(-0.0))]))
+  expect set.cases == [first]
+}
+
+test "different cases with the same fingerprint are both kept" {
+  flag = Case.of([("a", :flag(true))])
+  number = Case.of([("a", :number(F64.from_bits(1)))])
+  expect fingerprint(flag) == fingerprint(number)
+
+  var set = CaseSet()
+  for case in [flag, number, number, flag] { set.add(case) }
+  expect set.cases == [flag, number]
+}

@@ -1,0 +1,71 @@
+// Runs the package on far more cases than an expert would review, and times each part.
+
+import random
+import ripple { Case, Condition, Rules, Value }
+
+const case_count = 100_000
+
+// Cases share their first features, which makes them slow to tell apart, and each has one of many
+// rare features, as the words of a message would be.
+fn draw_case(edit rng: random.Rng) -> Case {
+  var case = Case { features: Map() }
+  for column in 0..8 { case.features["same {column}"] = :text("usual") }
+  for column in 0..11 {
+    case.features["level {column}"] = :number(F64(rng.below(10)))
+  }
+
+  case.features["word {rng.below(20_000)}"] = :flag(true)
+  case
+}
+
+// The expert's own rule, which the package has to learn.
+fn right_outcome(case: Case) -> Text {
+  high = [0, 1, 2].map(column => case.meets(Condition("level {column}", :at_least(5.0))))
+  "{high}"
+}
+
+// Approves a case, or corrects it by the fewest of the first offers that are accepted.
+fn teach(edit rules: Rules, case: Case, outcome: Str) {
+  if rules.judge(case) == outcome { return rules.approve(case, outcome) }
+
+  var picked = List<Condition>()
+  for offer in rules.offers(case, outcome) {
+    picked.push(offer.condition)
+    _ = rules.correct(case, outcome, picked) catch :disturbs(_) { continue }
+    return
+  }
+
+  panic("all of the offers together are always accepted")
+}
+
+fn timed<E>(what: Str, work: fn() fails E) fails E {
+  start = Clock.monotonic()
+  work()
+  Console.print("{what}: {Clock.monotonic() - start}")
+}
+
+fn main() {
+  var rng = random.new(1), cases = List<Case>()
+  for _ in 0..case_count { cases.push(draw_case(edit rng)) }
+
+  var crowded = Rules("usual")
+  timed("approve all at one rule", () => for case in cases { crowded.approve(case, "usual") })
+  timed("correct one case there", () => {
+    var odd = copy cases[0]
+    odd.features["same 0"] = :text("odd")
+    teach(edit crowded, odd, "odd")
+  })
+
+  var grown = Rules("usual")
+  timed("teach all", () => for case in cases { teach(edit grown, case, right_outcome(case)) })
+  timed("judge all by {grown.all().size} rules", () => {
+    if not cases.all(case => grown.judge(case) == right_outcome(case)) { panic("a case changed") }
+  })
+
+  timed("print", () => if "{grown}".lines().size != grown.all().size { panic("a rule is missing") })
+  timed("save and load both", () => {
+    if Rules.from_json(crowded.to_json()) != crowded or Rules.from_json(grown.to_json()) != grown {
+      panic("the rules didn't read back")
+    }
+  })
+}
