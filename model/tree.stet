@@ -17,8 +17,32 @@ pub data Rule {
 // `exceptions[id]` lists the rules whose parent is `id`, oldest first. Both lists are flat, so a
 // tree of any depth can be walked, copied and saved without recursion.
 pub type Tree { pub readonly rules: List<Rule>, pub readonly exceptions: List<List<RuleId>> }
+  claim @rules.size >= 1 and @exceptions.size == @rules.size
+  claim every id, rule in @rules {
+    if rule.parent is some(parent) { parent < id and @exceptions[parent].has(id) }
+  }
+  claim every parent, ids in @exceptions {
+    every id in ids { id < @rules.size and @rules[id].parent == parent }
+  }
+  claim every ids in @exceptions { ids.is_sorted() }
+
+// Where the reasoning about a case ends if there are only the first `count` rules. A rule takes
+// over a case if it's an exception to the one that had the case so far, and its conditions are met.
+pub spec fn end_among(rules: [Rule], count: Int, case: Case) -> Int {
+  claim result >= 0 and (result == 0 or result < min(count, rules.size))
+  decreases max(count, 0)
+
+  if count <= 1 { return 0 }
+  so_far = end_among(rules, count - 1, case)
+  newest = rules.get(count - 1) else return so_far
+  if newest.parent == so_far and case.meets_all(newest.conditions) { count - 1 } else { so_far }
+}
+
+pub spec fn Tree.end(self, case: Case) -> Int { end_among(@rules, @rules.size, case) }
 
 pub fn Tree.new(take default_outcome: Text) -> Tree {
+  claim result.rules.size == 1 and result.rules[0].outcome == default_outcome
+
   root = Rule { parent: none, conditions: [], outcome: default_outcome, cornerstone: none }
   Tree { rules: [root], exceptions: [[]] }
 }
@@ -27,11 +51,19 @@ pub fn Tree.new(take default_outcome: Text) -> Tree {
 // exceptions does. The oldest exception that applies is followed, so a new rule can never take a
 // case away from an older one beside it.
 pub fn Tree.last_rule(self, case: Case) -> RuleId {
+  claim result == @end(case)
+  claim terminates
+
   var at: RuleId = 0
   while @exceptions[at].first_where(id => case.meets_all(@rules[id].conditions)) is some(next) {
+    invariant at < @rules.size and end_among(@rules, at + 1, case) == at
+    decreases @rules.size - at
+
+    proof stays_at(@rules, case, at, next)
     at = next
   }
 
+  proof stays_at(@rules, case, at, @rules.size)
   at
 }
 
@@ -44,11 +76,22 @@ pub fn Tree.attach(
   take cornerstone: Case,
 ) -> RuleId {
   require parent < @rules.size
+  claim result == old @rules.size
+  claim identical(@rules, old @rules + [Rule { parent, conditions, outcome, cornerstone }])
+  claim every case: Case {
+    was = (old self).end(case)
+    @end(case) == if was == parent and case.meets_all(conditions) { result } else { was }
+  }
 
+  spec before = @rules
   id = @rules.size
   @rules.push(Rule { parent, conditions, outcome, cornerstone })
   @exceptions.push([])
   @exceptions[parent].push(id)
+  prove every case: Case { end_among(@rules, id, case) == end_among(before, id, case) } by {
+    ignores_later_rules(before, @rules, id, case)
+  }
+
   id
 }
 
@@ -82,4 +125,35 @@ pub fn Tree.outline(self) -> Text {
   }
 
   lines.join("\n")
+}
+
+proof fn stays_at(rules: [Rule], case: Case, at: Int, count: Int) {
+  require 0 <= at < count <= rules.size and end_among(rules, at + 1, case) == at
+  require every id in at + 1..count {
+    not (rules[id].parent == at and case.meets_all(rules[id].conditions))
+  }
+
+  claim end_among(rules, count, case) == at
+  decreases count
+
+  if count > at + 1 { stays_at(rules, case, at, count - 1) }
+}
+
+proof fn ignores_later_rules(a: [Rule], b: [Rule], count: Int, case: Case) {
+  require 0 <= count <= a.size <= b.size and every id in 0..count { identical(a[id], b[id]) }
+  claim end_among(a, count, case) == end_among(b, count, case)
+  decreases count
+
+  if count > 0 { ignores_later_rules(a, b, count - 1, case) }
+}
+
+pub proof fn identical_cases_end_together(rules: [Rule], count: Int, a: Case, b: Case) {
+  require a == b
+  claim end_among(rules, count, a) == end_among(rules, count, b)
+  decreases max(count, 0)
+
+  if count > 1 {
+    identical_cases_end_together(rules, count - 1, a, b)
+    if rules.get(count - 1) is some(rule) { cases.identical_cases_agree(a, b, rule.conditions) }
+  }
 }
