@@ -51,9 +51,73 @@ pub Refusal is Shown {
 // `approved[id]` has the approved cases whose reasoning ends at rule `id`, oldest first. They never
 // move to another rule, since an exception that would take one of them is refused.
 pub type Rules { tree: Tree, approved: List<CaseSet> }
+  claim @approved.size == @tree.rules.size
+  claim every id, set in @approved {
+    every case in set.cases { @tree.end(case) == id }
+  }
+  // No call takes an approval away.
+  claim every pub method {
+    every case: Case {
+      every outcome: Text {
+        if (old self).is_approved(case, outcome) { @is_approved(case, outcome) }
+      }
+    }
+  }
+
+// Whether this case, or an identical one, is among the approved cases of a rule with this outcome.
+pub spec fn Rules.is_approved(self, case: Case, outcome: Str) -> Bool {
+  any id, set in @approved { set.cases.has(case) and @tree.rules[id].outcome == outcome }
+}
+
+// The rule where the reasoning about a case ends.
+pub spec fn Rules.spot(self, case: Case) -> Int { @tree.end(case) }
+
+// The approved cases whose reasoning ends at the same rule as this case's.
+pub spec fn Rules.approved_near(self, case: Case) -> [Case] { @approved[@spot(case)].cases }
+
+// Whether the case is misjudged, and no approval stands in the way of giving it this outcome.
+pub spec fn Rules.is_correctable(self, case: Case, outcome: Str) -> Bool {
+  @judge(case) != outcome and not @is_approved(case, @judge(case))
+}
+
+// An approved case has the outcome that it was approved with.
+pub proof fn approved_case_has_its_outcome(rules: Rules, case: Case, outcome: Str) {
+  require rules.is_approved(case, outcome)
+  claim rules.judge(case) == outcome
+
+  approved_at_its_spot(rules, case)
+}
+
+// Identical cases are never approved with different outcomes.
+pub proof fn identical_cases_have_one_outcome(rules: Rules, a: Approval, b: Approval) {
+  require rules.is_approved(a.case, a.outcome) and rules.is_approved(b.case, b.outcome)
+  claim if a.case == b.case { a.outcome == b.outcome }
+
+  approved_at_its_spot(rules, a.case)
+  approved_at_its_spot(rules, b.case)
+  if a.case == b.case {
+    tree.identical_cases_end_together(rules.tree.rules, rules.tree.rules.size, a.case, b.case)
+  }
+}
+
+proof fn approved_at_its_spot(rules: Rules, case: Case) {
+  claim every id, set in rules.approved {
+    if set.cases.has(case) { id == rules.spot(case) }
+  }
+
+  prove every other: Case {
+    if other == case { rules.spot(other) == rules.spot(case) }
+  } by {
+    tree.identical_cases_end_together(rules.tree.rules, rules.tree.rules.size, other, case)
+  }
+}
 
 // Returns rules that give every case the same outcome.
 pub fn Rules.new(take default_outcome: Text) -> Rules {
+  claim every case: Case {
+    result.judge(case) == default_outcome and not result.is_approved(case, default_outcome)
+  }
+
   Rules { tree: Tree(default_outcome), approved: [CaseSet()] }
 }
 
@@ -66,6 +130,11 @@ pub fn Rules.explain(self, case: Case) -> List<RuleId> { @tree.path_to(@tree.las
 // Records that a case was judged rightly, so that no later correction can change its outcome.
 // Approving it again changes nothing.
 pub fn Rules.approve(edit self, case: Case, outcome: Str) fails Refusal {
+  claim succeeds == ((old self).judge(case) == outcome)
+  claim if succeeds { @is_approved(case, outcome) } else { identical(self, old self) }
+  claim if fails :conflict(shown) { shown.case == case and @is_approved(case, shown.outcome) }
+  claim identical(@tree, old @tree)
+
   spot = @tree.last_rule(case)
   given = @tree.rules[spot].outcome
   if given == outcome { return @approved[spot].add(case) }
@@ -101,6 +170,10 @@ pub fn Rules.correct(edit self, case: Case, outcome: Str, conditions: [Condition
 
 // Returns the rule where the reasoning about a case ends, if the case may be given this outcome.
 fn Rules.spot_to_correct(self, case: Case, outcome: Str) -> RuleId fails Refusal {
+  claim succeeds == @is_correctable(case, outcome)
+  claim if succeeds { result == @spot(case) } else { fails :already_right or fails :conflict(_) }
+
+  proof approved_at_its_spot(self, case)
   spot = @tree.last_rule(case)
   given = @tree.rules[spot].outcome
   if given == outcome { fail :already_right }

@@ -7,10 +7,17 @@ import ./cases { Case }
 // them all.
 pub type CaseSet { pub readonly cases: List<Case>, positions: Map<u64, List<Size>> }
 
-pub fn CaseSet.new() -> CaseSet { CaseSet { cases: [], positions: Map() } }
+pub fn CaseSet.new() -> CaseSet {
+  claim result.cases.is_empty()
+
+  CaseSet { cases: [], positions: Map() }
+}
 
 // Adds a case at the end, unless an identical one is already there.
 pub fn CaseSet.add(edit self, case: Case) {
+  claim identical(@cases, old @cases + [case])
+    or (identical(@cases, old @cases) and @cases.has(case))
+
   edit similar = @positions.get_or_insert(fingerprint(case), [])
   if similar.any(position => @cases[position] == case) { return }
   similar.push(@cases.size)
