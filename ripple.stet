@@ -145,6 +145,19 @@ pub fn Rules.approve(edit self, case: Case, outcome: Str) fails Refusal {
 // Returns the features that separate a misjudged case from the approved cases at the rule where its
 // reasoning ended, starting with those that rule out the most. Pass some of them to `correct`.
 pub fn Rules.offers(self, case: Case, outcome: Str) -> List<Offer> fails Refusal {
+  claim succeeds == @is_correctable(case, outcome)
+  claim if succeeds {
+    every offer in result { offer.is_sound(case, @approved_near(case)) }
+  }
+
+  claim if succeeds {
+    every other in @approved_near(case) {
+      any offer in result { not other.meets(offer.condition) }
+    }
+  }
+
+  claim if succeeds and not case.features.is_empty() { not result.is_empty() }
+
   separating(case, @approved[@spot_to_correct(case, outcome)].cases)
 }
 
