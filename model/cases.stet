@@ -62,13 +62,6 @@ pub fn Case.meets_all(self, conditions: [Condition]) -> Bool {
   conditions.all(condition => @meets(condition))
 }
 
-pub proof fn identical_cases_agree(a: Case, b: Case, conditions: [Condition]) {
-  require a == b
-  claim a.meets_all(conditions) == b.meets_all(conditions)
-
-  prove every condition in conditions { a.meets(condition) == b.meets(condition) }
-}
-
 // A text is quoted, so that "5" can't be mistaken for the number 5.
 pub Value is Shown {
   fn text(self) -> Text {

@@ -83,15 +83,10 @@ pub fn Tree.attach(
     @end(case) == if was == parent and case.meets_all(conditions) { result } else { was }
   }
 
-  spec before = @rules
   id = @rules.size
   @rules.push(Rule { parent, conditions, outcome, cornerstone })
   @exceptions.push([])
   @exceptions[parent].push(id)
-  prove every case: Case { end_among(@rules, id, case) == end_among(before, id, case) } by {
-    ignores_later_rules(before, @rules, id, case)
-  }
-
   id
 }
 
@@ -139,21 +134,10 @@ proof fn stays_at(rules: [Rule], case: Case, at: Int, count: Int) {
   if count > at + 1 { stays_at(rules, case, at, count - 1) }
 }
 
-proof fn ignores_later_rules(a: [Rule], b: [Rule], count: Int, case: Case) {
-  require 0 <= count <= a.size <= b.size and every id in 0..count { identical(a[id], b[id]) }
-  claim end_among(a, count, case) == end_among(b, count, case)
-  decreases count
-
-  if count > 0 { ignores_later_rules(a, b, count - 1, case) }
-}
-
 pub proof fn identical_cases_end_together(rules: [Rule], count: Int, a: Case, b: Case) {
   require a == b
   claim end_among(rules, count, a) == end_among(rules, count, b)
   decreases max(count, 0)
 
-  if count > 1 {
-    identical_cases_end_together(rules, count - 1, a, b)
-    if rules.get(count - 1) is some(rule) { cases.identical_cases_agree(a, b, rule.conditions) }
-  }
+  if count > 1 { identical_cases_end_together(rules, count - 1, a, b) }
 }
