@@ -11,3 +11,12 @@
 4. Identical cases are never approved with different outcomes.
 5. A correction is local. It's attached where the reasoning ended, with the case that prompted it, and it only changes cases that ended there and meet its conditions.
 6. I'm never stuck. Each feature that I'm offered is true of my case and separates it from an approved case at that spot, and together they're always enough.
+
+## Other rules
+- If several exceptions to one rule apply, the oldest is followed.
+- Names, texts and outcomes are compared exactly, so "Fur" isn't "fur", and the text "5" isn't the number 5. The order of features doesn't matter, and 0 is the same as -0.
+- `Case.of` refuses a feature that's named twice.
+- A text or a flag is offered as an equality, a number as `>=` or `<=` its own value, and a feature that only approved cases have as `is missing`. Offers that rule out equally many cases keep the order of the case's features, with the missing ones last.
+- Where no case is approved yet, every feature of the case is offered.
+- If several approved cases would be disturbed, the oldest is shown.
+- Approving a case again, with the same outcome, changes nothing.
