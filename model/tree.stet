@@ -96,6 +96,8 @@ pub fn Tree.path_to(self, id: RuleId) -> List<RuleId> {
 
   var path: List<RuleId> = [id], at = id
   while @rules[at].parent is some(parent) {
+    decreases at
+
     path.push(parent)
     at = parent
   }
