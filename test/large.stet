@@ -1,9 +1,10 @@
 // Runs the package on far more cases than an expert would review, and times each part.
 
 import random
-import ripple { Case, Condition, Rules, Value }
+import ripple { Case, Condition, Rules, Test }
 
 const case_count = 100_000
+const rule_count = 5_000
 
 // Cases share their first features, which makes them slow to tell apart, and each has one of many
 // rare features, as the words of a message would be.
@@ -44,7 +45,25 @@ fn timed<E>(what: Str, work: fn() fails E) fails E {
   Console.print("{what}: {Clock.monotonic() - start}")
 }
 
+// Gives each number its own outcome. By `at_least` every rule is an exception to the one before it,
+// and by `equals` they're all exceptions to the default.
+fn grow_one_way(is_deep: Bool) {
+  var rules = Rules("0")
+  for n in 1..=rule_count {
+    test: Test = if is_deep { :at_least(F64(n)) } else { :equals(:number(F64(n))) }
+    _ = rules.correct(Case.of([("n", :number(F64(n)))]), "{n}", [Condition("n", test)])
+  }
+
+  depth = rules.explain(Case.of([("n", :number(F64(rule_count)))])).size - 1
+  if depth != (if is_deep { rule_count } else { 1 }) { panic("the tree has the wrong shape") }
+  if "{rules}".lines().size != rule_count + 1 { panic("a rule is missing") }
+  if Rules.from_json(rules.to_json()) != rules { panic("the rules didn't read back") }
+}
+
 fn main() {
+  timed("grow, print and reload a deep tree", () => grow_one_way(is_deep: true))
+  timed("grow, print and reload a wide tree", () => grow_one_way(is_deep: false))
+
   var rng = random.new(1), cases = List<Case>()
   for _ in 0..case_count { cases.push(draw_case(edit rng)) }
 
