@@ -165,6 +165,52 @@ pub fn Rules.offers(self, case: Case, outcome: Str) -> List<Offer> fails Refusal
 // ended, and approves it. The exception applies to cases that meet all of the conditions.
 pub fn Rules.correct(edit self, case: Case, outcome: Str, conditions: [Condition]) -> RuleId
     fails Refusal {
+  spec before = old self
+  spec ended_at = before.spot(case)
+  spec is_well_formed = before.is_correctable(case, outcome)
+    and not conditions.is_empty()
+    and case.meets_all(conditions)
+  spec would_disturb = before.approved_near(case).any(other => other.meets_all(conditions))
+
+  claim succeeds == (is_well_formed and not would_disturb)
+  claim if succeeds { @judge(case) == outcome and @is_approved(case, outcome) }
+  claim if fails { identical(self, before) }
+
+  // A refusal shows an approved case that the exception would have taken, with its own outcome.
+  claim (fails :disturbs(_)) == (is_well_formed and would_disturb)
+  claim if fails :disturbs(shown) {
+    @is_approved(shown.case, shown.outcome)
+      and shown.outcome != outcome
+      and @spot(shown.case) == ended_at
+      and shown.case.meets_all(conditions)
+  }
+
+  // One rule is added, where the reasoning ended, and the others stay as they were.
+  claim if succeeds {
+    result == before.all().size
+      and @all().size == result + 1
+      and identical(@all()[..result], before.all())
+  }
+
+  claim if succeeds {
+    rule = @all()[result]
+    rule.parent == ended_at
+      and identical(rule.conditions, conditions)
+      and rule.outcome == outcome
+      and identical(rule.cornerstone, case)
+  }
+
+  // It takes the cases that ended there and meet its conditions, and changes no other.
+  claim if succeeds {
+    every other: Case {
+      if before.spot(other) == ended_at and other.meets_all(conditions) {
+        @spot(other) == result and @judge(other) == outcome
+      } else {
+        @spot(other) == before.spot(other) and @judge(other) == before.judge(other)
+      }
+    }
+  }
+
   spot = @spot_to_correct(case, outcome)
   if conditions.is_empty() { fail :no_conditions }
   if conditions.first_where(condition => not case.meets(condition)) is some(condition) {
