@@ -69,6 +69,16 @@ pub spec fn Rules.is_approved(self, case: Case, outcome: Str) -> Bool {
   any id, set in @approved { set.cases.has(case) and @tree.rules[id].outcome == outcome }
 }
 
+// Whether the approvals are those of `before` and this one, with none lost and no other added.
+pub spec fn Rules.adds_only(self, before: Rules, case: Case, outcome: Str) -> Bool {
+  every other: Case {
+    every given: Text {
+      @is_approved(other, given)
+        == (before.is_approved(other, given) or (other == case and given == outcome))
+    }
+  }
+}
+
 // The rule where the reasoning about a case ends.
 pub spec fn Rules.spot(self, case: Case) -> Int { @tree.end(case) }
 
@@ -114,8 +124,9 @@ proof fn approved_at_its_spot(rules: Rules, case: Case) {
 
 // Returns rules that give every case the same outcome.
 pub fn Rules.new(take default_outcome: Text) -> Rules {
+  claim every case: Case { result.judge(case) == default_outcome }
   claim every case: Case {
-    result.judge(case) == default_outcome and not result.is_approved(case, default_outcome)
+    every outcome: Text { not result.is_approved(case, outcome) }
   }
 
   Rules { tree: Tree(default_outcome), approved: [CaseSet()] }
@@ -132,6 +143,7 @@ pub fn Rules.explain(self, case: Case) -> List<RuleId> { @tree.path_to(@tree.las
 pub fn Rules.approve(edit self, case: Case, outcome: Str) fails Refusal {
   claim succeeds == ((old self).judge(case) == outcome)
   claim if succeeds { @is_approved(case, outcome) } else { identical(self, old self) }
+  claim if succeeds { @adds_only(old self, case, outcome) }
   claim if fails :conflict(shown) { shown.case == case and @is_approved(case, shown.outcome) }
   claim identical(@tree, old @tree)
 
@@ -174,6 +186,7 @@ pub fn Rules.correct(edit self, case: Case, outcome: Str, conditions: [Condition
 
   claim succeeds == (is_well_formed and not would_disturb)
   claim if succeeds { @judge(case) == outcome and @is_approved(case, outcome) }
+  claim if succeeds { @adds_only(before, case, outcome) }
   claim if fails { identical(self, before) }
 
   // A refusal shows an approved case that the exception would have taken, with its own outcome.
