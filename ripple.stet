@@ -90,6 +90,17 @@ pub spec fn Rules.is_correctable(self, case: Case, outcome: Str) -> Bool {
   @judge(case) != outcome and not @is_approved(case, @judge(case))
 }
 
+// Whether this is the right reason why a case can't be corrected to this outcome.
+pub spec fn Rules.is_obstacle(self, refusal: Refusal, case: Case, outcome: Str) -> Bool {
+  match refusal {
+    :already_right => @judge(case) == outcome
+    :conflict(shown) => {
+      shown.case == case and shown.outcome != outcome and @is_approved(case, shown.outcome)
+    }
+    else => false
+  }
+}
+
 // An approved case has the outcome that it was approved with.
 pub proof fn approved_case_has_its_outcome(rules: Rules, case: Case, outcome: Str) {
   require rules.is_approved(case, outcome)
@@ -144,9 +155,16 @@ pub fn Rules.approve(edit self, case: Case, outcome: Str) fails Refusal {
   claim succeeds == ((old self).judge(case) == outcome)
   claim if succeeds { @is_approved(case, outcome) } else { identical(self, old self) }
   claim if succeeds { @adds_only(old self, case, outcome) }
-  claim if fails :conflict(shown) { shown.case == case and @is_approved(case, shown.outcome) }
   claim identical(@tree, old @tree)
+  claim if fails refusal {
+    if refusal is :misjudged(given) {
+      given == @judge(case) and not @is_approved(case, given)
+    } else {
+      @is_obstacle(refusal, case, outcome)
+    }
+  }
 
+  proof approved_at_its_spot(self, case)
   spot = @tree.last_rule(case)
   given = @tree.rules[spot].outcome
   if given == outcome { return @approved[spot].add(case) }
@@ -158,6 +176,7 @@ pub fn Rules.approve(edit self, case: Case, outcome: Str) fails Refusal {
 // reasoning ended, starting with those that rule out the most. Pass some of them to `correct`.
 pub fn Rules.offers(self, case: Case, outcome: Str) -> List<Offer> fails Refusal {
   claim succeeds == @is_correctable(case, outcome)
+  claim if fails refusal { @is_obstacle(refusal, case, outcome) }
   claim if succeeds {
     every offer in result { offer.is_sound(case, @approved_near(case)) }
   }
@@ -196,6 +215,24 @@ pub fn Rules.correct(edit self, case: Case, outcome: Str, conditions: [Condition
       and shown.outcome != outcome
       and @spot(shown.case) == ended_at
       and shown.case.meets_all(conditions)
+  }
+
+  // Of several such cases, it shows the oldest.
+  claim if fails :disturbs(shown) {
+    identical(@approved_near(case).first_where(other => other.meets_all(conditions)), shown.case)
+  }
+
+  // Each other refusal is true too.
+  claim if fails refusal {
+    if not @is_correctable(case, outcome) {
+      @is_obstacle(refusal, case, outcome)
+    } else if conditions.is_empty() {
+      refusal is :no_conditions
+    } else if not case.meets_all(conditions) {
+      refusal is :not_met(condition) and conditions.has(condition) and not case.meets(condition)
+    } else {
+      refusal is :disturbs(_)
+    }
   }
 
   // One rule is added, where the reasoning ended, and the others stay as they were.
@@ -243,7 +280,8 @@ pub fn Rules.correct(edit self, case: Case, outcome: Str, conditions: [Condition
 // Returns the rule where the reasoning about a case ends, if the case may be given this outcome.
 fn Rules.spot_to_correct(self, case: Case, outcome: Str) -> RuleId fails Refusal {
   claim succeeds == @is_correctable(case, outcome)
-  claim if succeeds { result == @spot(case) } else { fails :already_right or fails :conflict(_) }
+  claim if succeeds { result == @spot(case) }
+  claim if fails refusal { @is_obstacle(refusal, case, outcome) }
 
   proof approved_at_its_spot(self, case)
   spot = @tree.last_rule(case)

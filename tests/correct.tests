@@ -76,3 +76,10 @@ test "a refusal's message shows the case" {
   expect "{Refusal.disturbs(approval)}" == "that would disturb {shown}, approved as mammal"
   expect "{Refusal.conflict(approval)}" == "{shown} is already approved as mammal"
 }
+
+test "the other refusals say what to do" {
+  expect "{Refusal.misjudged("bird")}" == "the rules say bird, so the case needs a correction"
+  expect "{Refusal.already_right}" == "the rules already give the case that outcome"
+  expect "{Refusal.no_conditions}" == "an exception needs at least one condition"
+  expect "{Refusal.not_met(flies())}" == "flies = true isn't true of the case"
+}
