@@ -133,6 +133,20 @@ proof fn approved_at_its_spot(rules: Rules, case: Case) {
   }
 }
 
+// If one rule's approved cases gain a case, that's the only new approval.
+proof fn one_case_added(before: Rules, after: Rules, at: Int, case: Case) {
+  require before.approved.size <= after.approved.size, 0 <= at < after.approved.size
+  require every id, rule in before.tree.rules { after.tree.rules[id].outcome == rule.outcome }
+  require every id, set in after.approved {
+    every other: Case {
+      was_there = id < before.approved.size and before.approved[id].cases.has(other)
+      set.cases.has(other) == (was_there or (id == at and other == case))
+    }
+  }
+
+  claim after.adds_only(before, case, after.tree.rules[at].outcome)
+}
+
 // Returns rules that give every case the same outcome.
 pub fn Rules.new(take default_outcome: Text) -> Rules {
   claim every case: Case { result.judge(case) == default_outcome }
@@ -167,7 +181,12 @@ pub fn Rules.approve(edit self, case: Case, outcome: Str) fails Refusal {
   proof approved_at_its_spot(self, case)
   spot = @tree.last_rule(case)
   given = @tree.rules[spot].outcome
-  if given == outcome { return @approved[spot].add(case) }
+  if given == outcome {
+    @approved[spot].add(case)
+    proof one_case_added(old self, self, spot, case)
+    return
+  }
+
   if @approved[spot].cases.has(case) { fail :conflict(Approval { case, outcome: given }) }
   fail :misjudged(given)
 }
@@ -274,7 +293,9 @@ pub fn Rules.correct(edit self, case: Case, outcome: Str, conditions: [Condition
   var approved = CaseSet()
   approved.add(case)
   @approved.push(approved)
-  @tree.attach(spot, conditions, outcome, case)
+  id = @tree.attach(spot, conditions, outcome, case)
+  proof one_case_added(before, self, id, case)
+  id
 }
 
 // Returns the rule where the reasoning about a case ends, if the case may be given this outcome.

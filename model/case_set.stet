@@ -17,6 +17,9 @@ pub fn CaseSet.new() -> CaseSet {
 pub fn CaseSet.add(edit self, case: Case) {
   claim identical(@cases, old @cases + [case])
     or (identical(@cases, old @cases) and @cases.has(case))
+  claim every other: Case {
+    @cases.has(other) == ((old @cases).has(other) or other == case)
+  }
 
   edit similar = @positions.get_or_insert(fingerprint(case), [])
   if similar.any(position => @cases[position] == case) { return }

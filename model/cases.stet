@@ -19,8 +19,25 @@ RepeatedFeature is Shown {
 
 // Fails if a name is given twice, since keeping either value would be a guess.
 pub fn Case.of(features: [(Str, Value)]) -> Case fails RepeatedFeature {
+  claim succeeds == every at in 0..features.size {
+    every earlier in 0..at { features[earlier].0 != features[at].0 }
+  }
+
+  claim if succeeds {
+    result.features.size == features.size
+      and every pair in features { result.features.get(pair.0) == pair.1 }
+  }
+
   var case = Case { features: Map() }
-  for (name, value) in features {
+  for at, (name, value) in features {
+    invariant every key: Text {
+      case.features.has(key) == any earlier in 0..at { features[earlier].0 == key }
+    }
+
+    prove if case.features.has(name) {
+      any earlier in 0..at { features[earlier].0 == features[at].0 }
+    }
+
     if case.features.put(name, value) is not none { fail RepeatedFeature { name } }
   }
 
@@ -44,7 +61,24 @@ pub fn Condition.new(take feature: Text, take test: Test) -> Condition {
   Condition { feature, test }
 }
 
+// What each test means. Every claim about rules and offers rests on this.
+pub spec fn Condition.is_true_of(self, case: Case) -> Bool {
+  found = case.features.get(@feature)
+  match @test {
+    :present => case.features.has(@feature)
+    :missing => not case.features.has(@feature)
+    :equals(value) => found == value
+    :differs(value) => case.features.has(@feature) and found != value
+    :below(limit) => found is some(:number(number)) and limit > number
+    :above(limit) => found is some(:number(number)) and limit < number
+    :at_most(limit) => found is some(:number(number)) and not (limit < number)
+    :at_least(limit) => found is some(:number(number)) and not (limit > number)
+  }
+}
+
 pub fn Case.meets(self, condition: Condition) -> Bool {
+  claim result == condition.is_true_of(self)
+
   value = @features.get(condition.feature) else return condition.test is :missing
   match condition.test {
     :equals(other) => value == other
@@ -59,6 +93,8 @@ pub fn Case.meets(self, condition: Condition) -> Bool {
 }
 
 pub fn Case.meets_all(self, conditions: [Condition]) -> Bool {
+  claim result == every condition in conditions { condition.is_true_of(self) }
+
   conditions.all(condition => @meets(condition))
 }
 

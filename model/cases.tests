@@ -45,6 +45,7 @@ test "neither the order of features nor the sign of a zero tells cases apart" {
 }
 
 expect Case.of([("a", :flag(true)), ("a", :flag(false))]) fails RepeatedFeature { name: "a" }
+expect "{RepeatedFeature { name: "a" }}" == "the case has the feature a twice"
 expect Number.of(0.0 / 0.0) is none and Number.of(F64.infinity()) is none
 
 test "a case prints its features in the order that they were given" {
