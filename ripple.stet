@@ -55,6 +55,14 @@ pub type Rules { tree: Tree, approved: List<CaseSet> }
   claim every id, set in @approved {
     every case in set.cases { @tree.end(case) == id }
   }
+  // A rule's approved cases only grow at the end, so they're listed oldest first.
+  claim every pub method {
+    every id, set in old @approved {
+      id < @approved.size
+        and set.cases.size <= @approved[id].cases.size
+        and identical(@approved[id].cases[..set.cases.size], set.cases)
+    }
+  }
   // No call takes an approval away.
   claim every pub method {
     every case: Case {
@@ -169,6 +177,7 @@ pub fn Rules.approve(edit self, case: Case, outcome: Str) fails Refusal {
   claim succeeds == ((old self).judge(case) == outcome)
   claim if succeeds { @is_approved(case, outcome) } else { identical(self, old self) }
   claim if succeeds { @adds_only(old self, case, outcome) }
+  claim if (old self).is_approved(case, outcome) { identical(self, old self) }
   claim identical(@tree, old @tree)
   claim if fails refusal {
     if refusal is :misjudged(given) {
@@ -318,6 +327,19 @@ pub fn Rules.all(self) -> [Rule] { @tree.rules }
 // Returns the approved cases whose reasoning ends at a rule, oldest first.
 pub fn Rules.approved_at(self, id: RuleId) -> [Case] {
   require id < @all().size
+  claim every case: Case {
+    result.has(case) == (@spot(case) == id and @is_approved(case, @all()[id].outcome))
+  }
+
+  claim every at, case in result { not result[..at].has(case) }
+
+  prove every case: Case {
+    every other, set in @approved {
+      if set.cases.has(case) { other == @spot(case) }
+    }
+  } by {
+    approved_at_its_spot(self, case)
+  }
 
   @approved[id].cases
 }
