@@ -169,7 +169,12 @@ pub fn Rules.new(take default_outcome: Text) -> Rules {
 pub fn Rules.judge(self, case: Case) -> Str { @tree.rules[@tree.last_rule(case)].outcome }
 
 // Returns the rules that applied to a case, from the default to the one that gave its outcome.
-pub fn Rules.explain(self, case: Case) -> List<RuleId> { @tree.path_to(@tree.last_rule(case)) }
+pub fn Rules.explain(self, case: Case) -> List<RuleId> {
+  claim @tree.is_path(result) and result.last() == @spot(case)
+  claim every id in result { case.meets_all(@all()[id].conditions) }
+
+  @tree.path_to(@tree.last_rule(case))
+}
 
 // Records that a case was judged rightly, so that no later correction can change its outcome.
 // Approving it again changes nothing.

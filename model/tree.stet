@@ -18,6 +18,8 @@ pub data Rule {
 // tree of any depth can be walked, copied and saved without recursion.
 pub type Tree { pub readonly rules: List<Rule>, pub readonly exceptions: List<List<RuleId>> }
   claim @rules.size >= 1 and @exceptions.size == @rules.size
+  claim every id, rule in @rules { (rule.parent is none) == (id == 0) }
+  claim @rules[0].conditions.is_empty()
   claim every id, rule in @rules {
     if rule.parent is some(parent) { parent < id and @exceptions[parent].has(id) }
   }
@@ -36,6 +38,11 @@ pub spec fn end_among(rules: [Rule], count: Int, case: Case) -> Int {
   so_far = end_among(rules, count - 1, case)
   newest = rules.get(count - 1) else return so_far
   if newest.parent == so_far and case.meets_all(newest.conditions) { count - 1 } else { so_far }
+}
+
+// Whether the reasoning about a case passes through a rule, or ends there.
+pub spec fn reaches(rules: [Rule], case: Case, id: Int) -> Bool {
+  end_among(rules, id + 1, case) == id
 }
 
 pub spec fn Tree.end(self, case: Case) -> Int { end_among(@rules, @rules.size, case) }
@@ -90,13 +97,48 @@ pub fn Tree.attach(
   id
 }
 
+// Whether a path starts at the default, and each rule in it is an exception to the one before.
+pub spec fn Tree.is_path(self, path: [RuleId]) -> Bool {
+  path.first() == 0
+    and (every id in path { id < @rules.size })
+    and every at in 1..path.size { @rules[path[at]].parent == path[at - 1] }
+}
+
 // Returns the rules that lead from the default to this one, including both.
 pub fn Tree.path_to(self, id: RuleId) -> List<RuleId> {
   require id < @rules.size
+  claim @is_path(result) and result.last() == id
+  claim every case: Case {
+    if @end(case) == id {
+      every step in result { case.meets_all(@rules[step].conditions) }
+    }
+  }
+
+  claim terminates
+
+  prove every case: Case {
+    if @end(case) == id { reaches(@rules, case, id) }
+  } by {
+    end_is_reached(@rules, @rules.size, case)
+  }
 
   var path: List<RuleId> = [id], at = id
   while @rules[at].parent is some(parent) {
+    invariant path.first() == id and path.last() == at and every step in path { step < @rules.size }
+    invariant every i in 1..path.size { @rules[path[i - 1]].parent == path[i] }
+    invariant every case: Case {
+      if @end(case) == id {
+        every step in path { reaches(@rules, case, step) }
+      }
+    }
+
     decreases at
+
+    prove every case: Case {
+      if reaches(@rules, case, at) { reaches(@rules, case, parent) }
+    } by {
+      end_is_reached(@rules, at, case)
+    }
 
     path.push(parent)
     at = parent
@@ -134,6 +176,13 @@ proof fn stays_at(rules: [Rule], case: Case, at: Int, count: Int) {
   decreases count
 
   if count > at + 1 { stays_at(rules, case, at, count - 1) }
+}
+
+proof fn end_is_reached(rules: [Rule], count: Int, case: Case) {
+  claim reaches(rules, case, end_among(rules, count, case))
+  decreases max(count, 0)
+
+  if count > 1 { end_is_reached(rules, count - 1, case) }
 }
 
 pub proof fn identical_cases_end_together(rules: [Rule], count: Int, a: Case, b: Case) {
