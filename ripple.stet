@@ -5,7 +5,7 @@ pub module
 import json { Json }
 import ./model/case_set { CaseSet }
 import ./model/cases
-import ./model/offers { separating }
+import ./model/offers { covers_differences, is_best_first, separating }
 import ./model/tree { Tree }
 
 pub type Number = cases.Number
@@ -220,7 +220,12 @@ pub fn Rules.offers(self, case: Case, outcome: Str) -> List<Offer> fails Refusal
     }
   }
 
+  claim if succeeds {
+    every other in @approved_near(case) { covers_differences(result, case, other) }
+  }
+
   claim if succeeds and not case.features.is_empty() { not result.is_empty() }
+  claim if succeeds { is_best_first(result) }
 
   separating(case, @approved[@spot_to_correct(case, outcome)].cases)
 }

@@ -18,6 +18,23 @@ pub spec fn Offer.is_sound(self, case: Case, others: [Case]) -> Bool {
     and @is_enough == (@rules_out == others.size)
 }
 
+// Whether each feature in which `other` differs from `case` has an offer that rules `other` out.
+pub spec fn covers_differences(offers: [Offer], case: Case, other: Case) -> Bool {
+  every name: Text {
+    other.features.get(name) == case.features.get(name) or is_ruled_out_by(offers, other, name)
+  }
+}
+
+pub spec fn is_ruled_out_by(offers: [Offer], other: Case, name: Str) -> Bool {
+  any offer in offers {
+    offer.condition.feature == name and not other.meets(offer.condition)
+  }
+}
+
+pub spec fn is_best_first(offers: [Offer]) -> Bool {
+  every at in 1..offers.size { offers[at - 1].rules_out >= offers[at].rules_out }
+}
+
 // Returns the conditions that are true of `case` and false of at least one of `others`, starting
 // with those that rule out the most. With no others, any feature of the case will do.
 pub fn separating(case: Case, others: [Case]) -> List<Offer> {
@@ -26,13 +43,21 @@ pub fn separating(case: Case, others: [Case]) -> List<Offer> {
     other == case or any offer in result { not other.meets(offer.condition) }
   }
 
+  claim every other in others { covers_differences(result, case, other) }
   claim if others.is_empty() { result.is_empty() == case.features.is_empty() }
+  claim is_best_first(result)
 
   var offers = List<Offer>()
   description = describe(case)
   for at, condition in description {
     invariant every other in others {
       if meets_offers(other, offers) { other.meets_all(description[..at]) }
+    }
+
+    invariant every other in others {
+      every earlier in description[..at] {
+        other.meets(earlier) or is_ruled_out_by(offers, other, earlier.feature)
+      }
     }
 
     rules_out = others.count(other => not other.meets(condition))
@@ -50,6 +75,18 @@ pub fn separating(case: Case, others: [Case]) -> List<Offer> {
       }
     }
 
+    invariant every other in others {
+      every each in description {
+        other.meets(each) or is_ruled_out_by(offers, other, each.feature)
+      }
+    }
+
+    invariant every other in others {
+      every key, _ in lacked {
+        _rest.has(key) or not other.features.has(key) or is_ruled_out_by(offers, other, key)
+      }
+    }
+
     condition = Condition(name, :missing)
     offers.push(Offer { condition, rules_out, is_enough: rules_out == others.size })
   }
@@ -58,6 +95,7 @@ pub fn separating(case: Case, others: [Case]) -> List<Offer> {
     if meets_offers(other, offers) { other == case }
   }
 
+  prove every other in others { covers_differences(offers, case, other) }
   offers.sort_by_int(offer => -offer.rules_out)
   offers
 }
@@ -70,6 +108,13 @@ fn describe(case: Case) -> List<Condition> {
   claim every other: Case {
     if other.meets_all(result) {
       every name, value in case.features { other.features.get(name) == value }
+    }
+  }
+
+  claim every other: Case {
+    every name, value in case.features {
+      other.features.get(name) == value
+        or any condition in result { condition.feature == name and not other.meets(condition) }
     }
   }
 
