@@ -55,6 +55,10 @@ pub type Rules { tree: Tree, approved: List<CaseSet> }
   claim every id, set in @approved {
     every case in set.cases { @tree.end(case) == id }
   }
+  // The case that prompted an exception is the first that's approved there.
+  claim every id in 1..@approved.size {
+    @tree.rules[id].cornerstone is some(case) and identical(@approved[id].cases.first(), case)
+  }
   // A rule's approved cases only grow at the end, so they're listed oldest first.
   claim every pub method {
     every id, set in old @approved {
@@ -96,6 +100,12 @@ pub spec fn Rules.approved_near(self, case: Case) -> [Case] { @approved[@spot(ca
 // Whether the case is misjudged, and no approval stands in the way of giving it this outcome.
 pub spec fn Rules.is_correctable(self, case: Case, outcome: Str) -> Bool {
   @judge(case) != outcome and not @is_approved(case, @judge(case))
+}
+
+// Whether there's no feature to name: the case has none, and it ends at the default rule, where no
+// case is approved yet.
+pub spec fn Rules.has_nothing_to_offer(self, case: Case) -> Bool {
+  case.features.is_empty() and @spot(case) == 0 and @approved_near(case).is_empty()
 }
 
 // Whether this is the right reason why a case can't be corrected to this outcome.
@@ -224,7 +234,7 @@ pub fn Rules.offers(self, case: Case, outcome: Str) -> List<Offer> fails Refusal
     every other in @approved_near(case) { covers_differences(result, case, other) }
   }
 
-  claim if succeeds and not case.features.is_empty() { not result.is_empty() }
+  claim if succeeds { result.is_empty() == @has_nothing_to_offer(case) }
   claim if succeeds { is_best_first(result) }
 
   separating(case, @approved[@spot_to_correct(case, outcome)].cases)

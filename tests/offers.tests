@@ -1,5 +1,5 @@
-import ripple { Approval, Case, Offer, Rules }
-import ./animals { animal, bat, crow, dog, first_rules }
+import ripple { Approval, Case, Condition, Offer, Rules }
+import ./animals { animal, bat, crow, dog, first_rules, flies }
 
 fn summary(offers: [Offer]) -> List<(Text, Int, Bool)> {
   offers.map(offer => ("{offer.condition}", Int(offer.rules_out), offer.is_enough))
@@ -37,6 +37,28 @@ test "where nothing is approved yet, every feature is offered" {
     ("kg >= 0.5", 0, true),
     ("kg <= 0.5", 0, true),
   ]
+}
+
+test "a case with no features has no offers until a case is approved at the default rule" {
+  blank = Case.of([])
+  var rules = Rules("mammal")
+  expect rules.offers(blank, "unknown") == []
+
+  // The crow is approved at its own rule, which the blank case doesn't reach.
+  _ = rules.correct(crow(), "bird", [flies()])
+  expect rules.offers(blank, "unknown") == []
+
+  rules.approve(dog(), "mammal")
+  expect summary(rules.offers(blank, "unknown"))
+    == [("skin is missing", 1, true), ("flies is missing", 1, true), ("kg is missing", 1, true)]
+}
+
+test "a case with no offers is corrected by naming a feature that it lacks" {
+  blank = Case.of([])
+  var rules = Rules("mammal")
+  expect rules.correct(blank, "unknown", []) fails :no_conditions
+  _ = rules.correct(blank, "unknown", [Condition("skin", :missing)])
+  expect rules.judge(blank) == "unknown" and rules.judge(dog()) == "mammal"
 }
 
 test "nothing is offered for a case that can't be corrected" {
