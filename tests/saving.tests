@@ -1,5 +1,5 @@
 import json
-import ripple { Case, Condition, Inconsistent, Rules }
+import ripple { Approval, Case, Condition, Inconsistent, Refusal, Rules }
 import ./animals { bat, crow, dog, first_rules, grown_rules, has_skin }
 
 const saved_dog = `{"skin":"fur","flies":false,"kg":20}`
@@ -58,6 +58,20 @@ test "a file that was edited to disturb an approved case is refused" {
 test "a file that gives one case two outcomes is refused" {
   edited = saved_first_rules().replace(saved_dog, saved_crow)
   expect Rules.from_json(edited) fails Inconsistent { refusal: :conflict(_), .. }
+}
+
+test "a file whose corrections contradict each other is refused, with both cases" {
+  edited = grown_rules().to_json().replace(`{"equals":"fur"}`, `"present"`)
+  disturbed = Refusal.disturbs(Approval { case: crow(), outcome: "bird" })
+  expect Rules.from_json(edited) fails Inconsistent { case: bat(), refusal: disturbed }
+  expect "{Inconsistent { case: bat(), refusal: disturbed }}"
+    == "the saved decision about {bat()} is refused: {disturbed}"
+}
+
+test "a limit that isn't a finite number is refused" {
+  limit = each(`"NaN"`, `"Infinity"`, "1e999", "null")
+  edited = grown_rules().to_json().replace(`{"below":2}`, `{"below":` + limit + "}")
+  expect Rules.from_json(edited) fails json.Error { .. }
 }
 
 test "a file that was cut short is refused" {
