@@ -61,6 +61,14 @@ pub type Rules { tree: Tree, approved: List<CaseSet> }
   claim every id in 1..@approved.size {
     @tree.rules[id].cornerstone is some(case) and identical(@approved[id].cases.first(), case)
   }
+  // Each exception has a condition, and gives another outcome than its parent does.
+  claim every rule in @tree.rules {
+    if rule.parent is some(parent) {
+      not rule.conditions.is_empty()
+        and parent < @tree.rules.size
+        and rule.outcome != @tree.rules[parent].outcome
+    }
+  }
   // A rule's approved cases only grow at the end, so they're listed oldest first.
   claim every pub method {
     every id, set in old @approved {

@@ -22,16 +22,24 @@ pub fn Rules.from_json(source: [u8]) -> Rules fails json.Error | Inconsistent {
   json.decode_saved<Saved>(source).replay()
 }
 
+// The decisions that are saved always load, and give the same rules and the same approvals.
+pub proof fn saved_rules_load_again(rules: Rules, case: Case, outcome: Str) {
+  claim identical(rules.decisions().replay().all(), rules.all())
+  claim rules.decisions().replay().is_approved(case, outcome) == rules.is_approved(case, outcome)
+}
+
 // Whether these are the decisions behind the rules, with none left out and none made up.
 spec fn Saved.describes(self, rules: Rules) -> Bool {
-  @default_outcome == rules.tree.rules[0].outcome
-    and made(@corrections, rules.tree.rules)
-    and every case: Case {
-      every outcome: Text {
-        rules.is_approved(case, outcome)
-          == (corrects(@corrections, case, outcome) or approves(@approvals, case, outcome))
-      }
+  @has_tree_of(rules) and every case: Case {
+    every outcome: Text {
+      rules.is_approved(case, outcome)
+        == (corrects(@corrections, case, outcome) or approves(@approvals, case, outcome))
     }
+  }
+}
+
+spec fn Saved.has_tree_of(self, rules: Rules) -> Bool {
+  @default_outcome == rules.tree.rules[0].outcome and made(@corrections, rules.tree.rules)
 }
 
 // Whether each rule after the default has the case, outcome and conditions of one correction.
@@ -93,14 +101,59 @@ fn Rules.decisions(self) -> Saved {
 fn Saved.replay(self) -> Rules fails Inconsistent {
   claim if succeeds { @describes(result) }
 
+  // What was saved always loads, as the same tree.
+  claim every original: Rules {
+    if @describes(original) { succeeds and identical(result.all(), original.all()) }
+  }
+
+  var rules = @replay_corrections()
+  prove every original: Rules {
+    if @describes(original) {
+      every each in @approvals { rules.judge(each.case) == each.outcome }
+    }
+  } by {
+    saved_approvals_are_right(self, original, rules)
+  }
+
+  rules.approve_all(@approvals)
+  rules
+}
+
+fn Saved.replay_corrections(self) -> Rules fails Inconsistent {
+  claim if succeeds { @has_tree_of(result) }
+  claim if succeeds {
+    every case: Case {
+      every outcome: Text {
+        result.is_approved(case, outcome) == corrects(@corrections, case, outcome)
+      }
+    }
+  }
+
+  claim every original: Rules {
+    if @has_tree_of(original) {
+      succeeds and identical(result.tree.rules, original.tree.rules)
+    }
+  }
+
   var rules = Rules(@default_outcome)
   for at, each in @corrections {
     invariant rules.tree.rules[0].outcome == @default_outcome
       and made(@corrections[..at], rules.tree.rules)
+
     invariant every case: Case {
       every outcome: Text {
         rules.is_approved(case, outcome) == corrects(@corrections[..at], case, outcome)
       }
+    }
+
+    invariant every original: Rules {
+      if @has_tree_of(original) { is_start_of(rules, original) }
+    }
+
+    prove every original: Rules {
+      if @has_tree_of(original) { is_next(each, rules, original) }
+    } by {
+      next_correction_is_accepted(each, rules, original)
     }
 
     prove every case: Case {
@@ -116,20 +169,95 @@ fn Saved.replay(self) -> Rules fails Inconsistent {
     }
   }
 
-  spec corrected = rules
-  for at, each in @approvals {
-    invariant identical(rules.tree, corrected.tree)
-    invariant every case: Case {
-      every outcome: Text {
-        rules.is_approved(case, outcome)
-          == (corrected.is_approved(case, outcome) or approves(@approvals[..at], case, outcome))
-      }
-    }
+  rules
+}
 
-    rules.approve(each.case, each.outcome) catch refusal {
-      fail Inconsistent { case: each.case, refusal }
+fn Rules.approve_all(edit self, approvals: [Approval]) fails Inconsistent {
+  claim succeeds == every each in approvals { (old self).judge(each.case) == each.outcome }
+  claim identical(@tree, old @tree)
+  claim if succeeds {
+    every case: Case {
+      every outcome: Text {
+        @is_approved(case, outcome)
+          == ((old self).is_approved(case, outcome) or approves(approvals, case, outcome))
+      }
     }
   }
 
-  rules
+  for at, each in approvals {
+    invariant identical(@tree, old @tree)
+    invariant every done in approvals[..at] { (old self).judge(done.case) == done.outcome }
+    invariant every case: Case {
+      every outcome: Text {
+        @is_approved(case, outcome)
+          == ((old self).is_approved(case, outcome) or approves(approvals[..at], case, outcome))
+      }
+    }
+
+    prove every case: Case {
+      every outcome: Text {
+        approves(approvals[..at + 1], case, outcome)
+          == (approves(approvals[..at], case, outcome)
+            or (case == each.case and outcome == each.outcome))
+      }
+    }
+
+    @approve(each.case, each.outcome) catch refusal {
+      fail Inconsistent { case: each.case, refusal }
+    }
+  }
+}
+
+proof fn saved_approvals_are_right(saved: Saved, original: Rules, rules: Rules) {
+  require saved.describes(original) and identical(rules.tree.rules, original.tree.rules)
+  claim every each in saved.approvals { rules.judge(each.case) == each.outcome }
+
+  prove every each in saved.approvals { rules.judge(each.case) == each.outcome } by {
+    prove approves(saved.approvals, each.case, each.outcome)
+    approved_case_has_its_outcome(original, each.case, each.outcome)
+  }
+}
+
+// Whether `rules` has the first rules of `original`, and no approved case that a later one takes.
+spec fn is_start_of(rules: Rules, original: Rules) -> Bool {
+  count = rules.tree.rules.size
+  count <= original.tree.rules.size
+    and identical(rules.tree.rules, original.tree.rules[..count])
+    and every set in rules.approved {
+      every case in set.cases { original.spot(case) < count }
+    }
+}
+
+// Whether a correction would be accepted, and attached where the next rule of `original` is.
+spec fn is_next(next: Correction, rules: Rules, original: Rules) -> Bool {
+  id = rules.tree.rules.size
+  rules.is_correctable(next.case, next.outcome)
+    and not next.conditions.is_empty()
+    and next.case.meets_all(next.conditions)
+    and not rules.approved_near(next.case).any(other => other.meets_all(next.conditions))
+    and original.spot(next.case) == id
+    and original.tree.rules[id].parent == rules.spot(next.case)
+}
+
+// If the rule had taken a case that's approved so far, that case would end at it or beyond it.
+proof fn next_correction_is_accepted(next: Correction, rules: Rules, original: Rules) {
+  spec id = rules.tree.rules.size
+  spec all = original.tree.rules
+
+  require is_start_of(rules, original) and id < all.size
+  require identical(all[id].cornerstone, next.case), all[id].outcome == next.outcome
+  require identical(all[id].conditions, next.conditions)
+
+  claim is_next(next, rules, original)
+
+  prove original.spot(next.case) == id
+  tree.end_is_reached(all, all.size, next.case)
+  tree.later_rules_are_ignored(rules.tree.rules, all, id, next.case)
+  prove all[id].parent == rules.spot(next.case) and next.case.meets_all(next.conditions)
+  prove every other in rules.approved_near(next.case) { not other.meets_all(next.conditions) } by {
+    tree.later_rules_are_ignored(rules.tree.rules, all, id, other)
+    tree.later_rules_only_go_further(all, id + 1, all.size, other)
+  }
+
+  approved_at_its_spot(rules, next.case)
 }

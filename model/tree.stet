@@ -178,11 +178,27 @@ proof fn stays_at(rules: [Rule], case: Case, at: Int, count: Int) {
   if count > at + 1 { stays_at(rules, case, at, count - 1) }
 }
 
-proof fn end_is_reached(rules: [Rule], count: Int, case: Case) {
+pub proof fn end_is_reached(rules: [Rule], count: Int, case: Case) {
   claim reaches(rules, case, end_among(rules, count, case))
   decreases max(count, 0)
 
   if count > 1 { end_is_reached(rules, count - 1, case) }
+}
+
+pub proof fn later_rules_are_ignored(first: [Rule], rules: [Rule], count: Int, case: Case) {
+  require count <= first.size <= rules.size and identical(first, rules[..first.size])
+  claim end_among(first, count, case) == end_among(rules, count, case)
+  decreases max(count, 0)
+
+  if count > 1 { later_rules_are_ignored(first, rules, count - 1, case) }
+}
+
+pub proof fn later_rules_only_go_further(rules: [Rule], count: Int, more: Int, case: Case) {
+  require 1 <= count <= more
+  claim end_among(rules, count, case) <= end_among(rules, more, case)
+  decreases more
+
+  if more > count { later_rules_only_go_further(rules, count, more - 1, case) }
 }
 
 pub proof fn identical_cases_end_together(rules: [Rule], count: Int, a: Case, b: Case) {
