@@ -4,6 +4,9 @@ pub module
 
 part saving
 
+// A release proves that no index is out of range.
+must only panic explicitly
+
 import json { Json }
 import ./model/case_set { CaseSet }
 import ./model/cases

@@ -159,6 +159,8 @@ pub Rule is Shown {
 pub fn Tree.outline(self) -> Text {
   var lines = List<Text>(), pending: List<(RuleId, Size)> = [(0, 0)]
   while pending.pop() is some((id, depth)) {
+    invariant every each in pending { each.0 < @rules.size }
+
     lines.push("{"  ".repeat(depth)}{id}: {@rules[id]}")
     for exception in reverse @exceptions[id] { pending.push((exception, depth + 1)) }
   }
