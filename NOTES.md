@@ -17,7 +17,7 @@
 - If several exceptions to one rule apply, the oldest is followed.
 - Names, texts and outcomes are compared exactly, so "Fur" isn't "fur", and the text "5" isn't the number 5. The order of features doesn't matter, and 0 is the same as -0.
 - `Case.of` refuses a feature that's named twice.
-- A text or a flag is offered as an equality, a number as `>=` or `<=` its own value, and a feature that only approved cases have as `is missing`. Offers that rule out equally many cases keep the order of the case's features, with the missing ones last.
+- A text or a flag is offered as an equality, a number as `>=` or `<=` its own value, and a feature that only approved cases have as `is missing`. Offers that rule out equally many cases keep the order of the case's features, with `>=` before `<=`. The missing ones come last, in the order that the approved cases first have them.
 - Where no case is approved yet, every feature of the case is offered.
 - If several approved cases would be disturbed, the oldest is shown.
 - Approving a case again, with the same outcome, changes nothing.

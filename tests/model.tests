@@ -1,7 +1,7 @@
 // Compares the package with a slow model of the spec, which calls none of the package's logic.
 
 import random
-import ripple { Approval, Case, Condition, Refusal, Rules, Test, Value }
+import ripple { Approval, Case, Condition, Offer, Refusal, Rules, Test, Value }
 
 // A rule is known by the ids on the way to it, and all approved cases are in one list.
 data ModelRule { above: List<Int>, conditions: List<Condition>, outcome: Text }
@@ -63,6 +63,54 @@ fn Model.correct(edit self, case: Case, outcome: Str, conditions: [Condition]) {
   self = trial
 }
 
+// Lists the candidates in the order that NOTES.md gives for ties, and takes the best first.
+fn Model.offers(self, case: Case, outcome: Str) -> List<Offer> {
+  @check_conflict(case, outcome)
+  if @judge(case) == outcome { fail Refusal.already_right }
+
+  others = @approvals.filter(approval => @spot(approval.case) == @spot(case))
+  var candidates = List<Condition>()
+  for name, value in case.features {
+    tests: List<Test> = match value {
+      :number(number) => [:at_least(number), :at_most(number)]
+      else => [:equals(value)]
+    }
+
+    for test in tests { candidates.push(Condition(name, test)) }
+  }
+
+  for other in others {
+    for name, _ in other.case.features {
+      if not case.features.has(name) { candidates.push_unique(Condition(name, :missing)) }
+    }
+  }
+
+  var offers = List<Offer>()
+  for rules_out in reverse min(1, others.size)..=others.size {
+    for condition in candidates {
+      if others.count(other => not is_true(condition, other.case)) == rules_out {
+        offers.push(Offer { condition, rules_out, is_enough: rules_out == others.size })
+      }
+    }
+  }
+
+  offers
+}
+
+// Sorting by the ids on the way to each rule puts it after its parent and its older siblings.
+fn Model.outline(self) -> Text {
+  var lines = List<(List<Int>, Text)>()
+  for id, rule in @rules {
+    conditions = rule.conditions.map(condition => "{condition}").join(" and ")
+    start = if id == 0 { "by default" } else { "if {conditions} then" }
+    var path = copy rule.above
+    path.push(id)
+    lines.push((path, "{"  ".repeat(rule.above.size)}{id}: {start} {rule.outcome}"))
+  }
+
+  lines.sorted().map(line => line.1).join("\n")
+}
+
 // The world is small, so that cases are often identical and numbers often tie.
 const names: List<Text> = ["a", "b", "c"]
 const outcomes: List<Text> = ["red", "green", "blue"]
@@ -101,11 +149,12 @@ fn refusal_of(action: fn() fails Refusal) -> Refusal? {
 
 // Checks the offers for a case, and returns their conditions.
 fn checked_offers(rules: Rules, model: Model, case: Case, outcome: Str) -> List<Condition> {
-  offers = rules.offers(case, outcome) catch _ {
-    expect model.judge(case) == outcome or model.approvals.any(approval => approval.case == case)
+  offers = rules.offers(case, outcome) catch refusal {
+    expect model.offers(case, outcome) fails refusal
     return []
   }
 
+  expect offers == model.offers(case, outcome)
   others = model.approvals.filter(approval => model.spot(approval.case) == model.spot(case))
   for offer in offers {
     expect is_true(offer.condition, case)
@@ -148,12 +197,14 @@ fn take_step(edit rules: Rules, edit model: Model, edit rng: random.Rng) {
   expect if refusal is none { rules.judge(case) == outcome } else { rules == before }
 }
 
-test "a session of approvals and corrections agrees with the model" {
-  var rng = random.new(each(0..40))
+// Takes the same steps in the package and in the model, and returns how many rules they grew.
+fn compare_session(seed: u64, step_count: Size, reloads: Bool) -> Size {
+  var rng = random.new(seed)
   var rules = Rules("red")
   var model = Model { rules: [ModelRule { above: [], conditions: [], outcome: "red" }] }
-  for _ in 0..150 {
+  for _ in 0..step_count {
     take_step(edit rules, edit model, edit rng)
+    if reloads { rules = Rules.from_json(rules.to_json()) }
     expect model.approvals.all(approval => rules.judge(approval.case) == approval.outcome)
     unseen = draw_case(edit rng)
     expect rules.judge(unseen) == model.judge(unseen)
@@ -161,9 +212,22 @@ test "a session of approvals and corrections agrees with the model" {
   }
 
   expect Rules.from_json(rules.to_json()) == rules
-  expect rules.all().size == model.rules.size and model.rules.size > 5
+  expect "{rules}" == model.outline()
+  expect rules.all().size == model.rules.size
   for id in 0..model.rules.size {
     at_rule = model.approvals.filter(approval => model.spot(approval.case) == id)
     expect rules.approved_at(id) == at_rule.map(approval => approval.case)
   }
+
+  model.rules.size
+}
+
+test "a session of approvals and corrections agrees with the model" {
+  expect compare_session(u64(each(0..40)), 150, reloads: false) > 5
+}
+
+// `==` ignores the order of a case's features, which the offers go by, so reading back equal rules
+// isn't enough.
+test "a session that's saved and loaded after each step agrees with the model" (seed: u64) {
+  _ = compare_session(seed, 25, reloads: true)
 }
