@@ -29,7 +29,6 @@ pub fn correct_by_one_offer(edit rules: Rules, case: Case, outcome: Str, pick: S
   spec near = rules.approved_near(case)
   prove offer.is_sound(case, near)
   prove offer.is_enough == every other in near { not other.meets(offer.condition) }
-  prove offer.is_enough == not near.any(other => other.meets_all([offer.condition]))
   _ = rules.correct(case, outcome, [offer.condition]) catch _ { return not offer.is_enough }
   offer.is_enough
 }

@@ -156,6 +156,7 @@ fn Saved.replay_corrections(self) -> Rules fails Inconsistent {
       next_correction_is_accepted(each, rules, original)
     }
 
+    // This pass adds one correction to those made so far. Saying so keeps the search short.
     prove every case: Case {
       every outcome: Text {
         corrects(@corrections[..at + 1], case, outcome)

@@ -90,6 +90,8 @@ proof fn same_features_have_one_total(a: [MapEntry<Text, Value>], b: [MapEntry<T
 
   last = a.last() else return
   at = b.find_where(twin => twin.key == last.key and twin.value == last.value) else return
+
+  // Equal values have one hash, even if they're 0.0 and -0.0.
   prove feature_hash(last.key, last.value) == feature_hash(b[at].key, b[at].value)
   same_features_have_one_total(a[..a.size - 1], b.without(at))
 }

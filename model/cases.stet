@@ -34,10 +34,6 @@ pub fn Case.of(features: [(Str, Value)]) -> Case fails RepeatedFeature {
       case.features.has(key) == any earlier in 0..at { features[earlier].0 == key }
     }
 
-    prove if case.features.has(name) {
-      any earlier in 0..at { features[earlier].0 == features[at].0 }
-    }
-
     if case.features.put(name, value) is not none { fail RepeatedFeature { name } }
   }
 

@@ -125,6 +125,8 @@ pub fn Tree.path_to(self, id: RuleId) -> List<RuleId> {
   var path: List<RuleId> = [id], at = id
   while @rules[at].parent is some(parent) {
     invariant path.first() == id and path.last() == at and every step in path { step < @rules.size }
+
+    // The path is built upward, so each rule is followed by its parent until it's reversed.
     invariant every i in 1..path.size { @rules[path[i - 1]].parent == path[i] }
     invariant every case: Case {
       if @end(case) == id {
@@ -136,8 +138,6 @@ pub fn Tree.path_to(self, id: RuleId) -> List<RuleId> {
 
     prove every case: Case {
       if reaches(@rules, case, at) { reaches(@rules, case, parent) }
-    } by {
-      end_is_reached(@rules, at, case)
     }
 
     path.push(parent)
