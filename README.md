@@ -60,14 +60,41 @@ A condition tests one feature by `:equals`, `:differs`, `:below`, `:at_most`, `:
 Judging looks only at the exceptions along one path. Offering, correcting and a refused approval look at each approved case at one rule. With 100,000 cases of 20 features at one rule, approving them all takes about 0.15 s, and offering and correcting there about 0.5 s.
 
 ## What's proved
-- After an accepted correction, the new case gets its outcome and is approved.
+`stet prove --list-claims` lists the claims behind these.
+
+**Approvals**
 - An approved case has the outcome that it was approved with, and no call takes an approval away.
+- New rules have no approved cases, and `approve` and `correct` approve only the case that they're given.
 - Identical cases are never approved with different outcomes.
-- A correction is accepted exactly when the case is misjudged and not yet approved, there's at least one condition, the case meets them all, and no approved case at that spot does. If only the last of those fails, the refusal shows such a case. An approval is accepted exactly when the rules give that outcome. A refusal changes nothing.
-- A correction adds one rule where the reasoning ended, with its case. It changes the outcome of just those cases that ended there and meet its conditions.
-- Each offer is true of the case, has the right count, and rules out an approved case if that spot has any. It `is_enough` exactly when it would be accepted alone. All the offers together are always accepted, unless the case has no features and nothing is approved at that spot, when there's nothing to offer.
+- An approval is accepted exactly when the rules give that outcome. It changes no rule, and approving a case again changes nothing at all.
+- `approved_at` lists each approved case that ends at that rule once, oldest first.
+
+**Corrections**
+- After an accepted correction, the new case gets its outcome and is approved.
+- A correction is accepted exactly when the case is misjudged and not yet approved, there's at least one condition, the case meets them all, and no approved case at that spot does. If only the last of those fails, the refusal shows the oldest such case, with its approved outcome.
+- A correction adds one rule where the reasoning ended, with the case, outcome and conditions that it was given. It changes the outcome of just those cases that ended there and meet its conditions.
+- A refusal by `approve`, `offers` or `correct` changes nothing, and its reason is true, as the table above gives it.
+
+**Offers**
+- Each offer is true of the case, has the right count, and rules out an approved case if that spot has any. It `is_enough` exactly when it would be accepted alone. Those that rule out the most come first.
+- Each feature in which an approved case at that spot differs has an offer that rules that case out.
+- If there are any offers, all of them together are accepted. There are none only if the case has no features and ends at the default rule, with no case approved there. Then any `:missing` condition is accepted.
+
+**Judging**
+- Each test, such as `:below`, means what `Condition.is_true_of` in model/cases.stet says. `Case.of` keeps exactly the features that it's given, and fails only on a repeated name.
+- The oldest exception that applies is followed. `explain` gives the path from the default to the rule that decided, and the case meets every condition on it.
+
+**Saving**
+- The decisions that are saved always load again, as the same rules with the same approvals. Any other list of decisions that loads gives just the exceptions and approvals that it lists. Writing the decisions as JSON and reading them back is only tested.
+
+The proofs rest on the claims of Stet's own libraries, and are about calls that return. Memory and time aren't covered.
 
 ## What's only tested
-The proofs take the meaning of each test, such as `:below`, from the code, so that is only tested. So are the order of the offers, that every differing feature is offered, that a case approved twice is stored once, which refusal is given other than `:disturbs`, `explain`, printing, and saving and loading. tests/model.tests compares whole sessions with a plain model, and test/large.stet runs 100,000 cases.
+- The JSON of saved rules, cases and conditions, the order of the approved cases after loading, and which decision a refused file is blamed on.
+- The form of each offer, such as `>=` and `<=` for a number, the order of offers that tie, and that none is repeated.
+- Printing, including the refusals' messages.
 
-Overflow, indexes, the id given to `approved_at` and that a number is finite are checked at run time, by a panic.
+tests/model.tests compares whole sessions with a plain model, with and without saving and loading between the steps. test/large.stet runs 100,000 cases.
+
+## What's checked at run time
+No index in the package can be out of range, which is proved. A panic checks that the id given to `approved_at` is a rule's, that a number given as a `Number` is finite, that a number which is being saved prints as valid JSON, and that no count overflows.
