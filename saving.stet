@@ -98,7 +98,7 @@ fn Rules.decisions(self) -> Saved {
   saved
 }
 
-fn Saved.replay(self) -> Rules fails Inconsistent {
+fn Saved.replay(take self) -> Rules fails Inconsistent {
   claim if succeeds { @describes(result) }
 
   // What was saved always loads, as the same tree.
@@ -115,7 +115,7 @@ fn Saved.replay(self) -> Rules fails Inconsistent {
     saved_approvals_are_right(self, original, rules)
   }
 
-  rules.approve_all(@approvals)
+  rules.approve_all(take @approvals)
   rules
 }
 
@@ -173,7 +173,8 @@ fn Saved.replay_corrections(self) -> Rules fails Inconsistent {
   rules
 }
 
-fn Rules.approve_all(edit self, approvals: [Approval]) fails Inconsistent {
+// Takes the list so that each case is freed once it's stored, or loading would hold them all twice.
+fn Rules.approve_all(edit self, take approvals: List<Approval>) fails Inconsistent {
   claim succeeds == every each in approvals { (old self).judge(each.case) == each.outcome }
   claim identical(@tree, old @tree)
   claim if succeeds {
@@ -185,20 +186,21 @@ fn Rules.approve_all(edit self, approvals: [Approval]) fails Inconsistent {
     }
   }
 
-  for at, each in approvals {
+  for at, each in take approvals {
     invariant identical(@tree, old @tree)
-    invariant every done in approvals[..at] { (old self).judge(done.case) == done.outcome }
+    invariant every done in (old approvals)[..at] { (old self).judge(done.case) == done.outcome }
     invariant every case: Case {
       every outcome: Text {
         @is_approved(case, outcome)
-          == ((old self).is_approved(case, outcome) or approves(approvals[..at], case, outcome))
+          == ((old self).is_approved(case, outcome)
+            or approves((old approvals)[..at], case, outcome))
       }
     }
 
     prove every case: Case {
       every outcome: Text {
-        approves(approvals[..at + 1], case, outcome)
-          == (approves(approvals[..at], case, outcome)
+        approves((old approvals)[..at + 1], case, outcome)
+          == (approves((old approvals)[..at], case, outcome)
             or (case == each.case and outcome == each.outcome))
       }
     }
