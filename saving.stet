@@ -140,6 +140,7 @@ fn Saved.replay_corrections(self) -> Rules fails Inconsistent {
     invariant rules.tree.rules[0].outcome == @default_outcome
       and made(@corrections[..at], rules.tree.rules)
 
+    // So far, just the corrected cases are approved.
     invariant every case: Case {
       every outcome: Text {
         rules.is_approved(case, outcome) == corrects(@corrections[..at], case, outcome)
