@@ -16,6 +16,7 @@
 ## Other rules
 - If several exceptions to one rule apply, the oldest is followed.
 - Names, texts and outcomes are compared exactly, so "Fur" isn't "fur", and the text "5" isn't the number 5. The order of features doesn't matter, and 0 is the same as -0.
+- A name or an outcome is printed as it is, unless it's empty, starts with a quote, has a space at either end, or holds a control character, a line separator or a direction mark. Then it's printed as a JSON string with those characters escaped, as a text value always is. So each rule and each refusal takes one line.
 - `Case.of` refuses a feature that's named twice.
 - A text or a flag is offered as an equality, a number as `>=` or `<=` its own value, and a feature that only approved cases have as `is missing`. Offers that rule out equally many cases keep the order of the case's features, with `>=` before `<=`. The missing ones come last, in the order that the approved cases first have them.
 - Where no case is approved yet, every feature of the case is offered.

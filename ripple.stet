@@ -11,6 +11,7 @@ import json { Json }
 import ./model/case_set { CaseSet }
 import ./model/cases
 import ./model/offers { covers_differences, is_best_first, separating }
+import ./model/printing { label }
 import ./model/tree { Tree }
 
 pub type Number = cases.Number
@@ -43,12 +44,13 @@ pub type Refusal =
 pub Refusal is Shown {
   fn text(self) -> Text {
     match self {
-      :conflict(approval) => "{approval.case} is already approved as {approval.outcome}"
-      :misjudged(outcome) => "the rules say {outcome}, so the case needs a correction"
+      :conflict(approval) => "{approval.case} is already approved as {label(approval.outcome)}"
+      :misjudged(outcome) => "the rules say {label(outcome)}, so the case needs a correction"
       :already_right => "the rules already give the case that outcome"
       :no_conditions => "an exception needs at least one condition"
       :not_met(condition) => "{condition} isn't true of the case"
-      :disturbs(approval) => "that would disturb {approval.case}, approved as {approval.outcome}"
+      :disturbs(approval) =>
+        "that would disturb {approval.case}, approved as {label(approval.outcome)}"
     }
   }
 }

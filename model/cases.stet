@@ -1,6 +1,7 @@
 // Cases, and the conditions that a rule can ask of one.
 
 import json { Json }
+import ./printing { label, quoted }
 
 // NaN isn't equal to itself, so a case that held one could be approved with two outcomes. Infinity
 // has no place in JSON. Check a number from outside with Number.of.
@@ -14,7 +15,7 @@ pub data Case { features: Map<Text, Value> }
 pub data RepeatedFeature { name: Text }
 
 RepeatedFeature is Shown {
-  fn text(self) -> Text { "the case has the feature {@name} twice" }
+  fn text(self) -> Text { "the case has the feature {label(@name)} twice" }
 }
 
 // Fails if a name is given twice, since keeping either value would be a guess.
@@ -98,7 +99,7 @@ pub fn Case.meets_all(self, conditions: [Condition]) -> Bool {
 pub Value is Shown {
   fn text(self) -> Text {
     match self {
-      :text(text) => json.quote(text)
+      :text(text) => quoted(text)
       :number(number) => "{number}"
       :flag(flag) => "{flag}"
     }
@@ -107,21 +108,22 @@ pub Value is Shown {
 
 pub Case is Shown {
   fn text(self) -> Text {
-    "({@features.map((name, value) => "{name} = {value}").join(", ")})"
+    "({@features.map((name, value) => "{label(name)} = {value}").join(", ")})"
   }
 }
 
 pub Condition is Shown {
   fn text(self) -> Text {
+    feature = label(@feature)
     match @test {
-      :equals(value) => "{@feature} = {value}"
-      :differs(value) => "{@feature} != {value}"
-      :below(limit) => "{@feature} < {limit}"
-      :at_most(limit) => "{@feature} <= {limit}"
-      :at_least(limit) => "{@feature} >= {limit}"
-      :above(limit) => "{@feature} > {limit}"
-      :present => "{@feature} is present"
-      :missing => "{@feature} is missing"
+      :equals(value) => "{feature} = {value}"
+      :differs(value) => "{feature} != {value}"
+      :below(limit) => "{feature} < {limit}"
+      :at_most(limit) => "{feature} <= {limit}"
+      :at_least(limit) => "{feature} >= {limit}"
+      :above(limit) => "{feature} > {limit}"
+      :present => "{feature} is present"
+      :missing => "{feature} is missing"
     }
   }
 }

@@ -1,6 +1,7 @@
 // The tree of rules and exceptions, and how a case finds its way through it.
 
 import ./cases { Case, Condition }
+import ./printing { label }
 
 // Rules are numbered in the order that they were added. Rule 0 gives the default outcome.
 pub type RuleId = Size
@@ -150,8 +151,8 @@ pub fn Tree.path_to(self, id: RuleId) -> List<RuleId> {
 
 pub Rule is Shown {
   fn text(self) -> Text {
-    if @parent is none { return "by default {@outcome}" }
-    "if {@conditions.map(condition => "{condition}").join(" and ")} then {@outcome}"
+    if @parent is none { return "by default {label(@outcome)}" }
+    "if {@conditions.map(condition => "{condition}").join(" and ")} then {label(@outcome)}"
   }
 }
 

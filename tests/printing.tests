@@ -91,3 +91,9 @@ test "a text can't reverse the rest of its line, or send the terminal a command"
   case = Case.of([("subject", :text("\u{202e}hi\u{9b}2J"))])
   expect "{case}" == `(subject = "\u202ehi\u009b2J")`
 }
+
+test "an ordinary name or outcome isn't quoted" {
+  text = each("sea bird", "größe", `6" pipe`, `a\b`)
+  expect "{Condition(text, :missing)}" == "{text} is missing"
+  expect "{Rules(text)}" == "0: by default {text}"
+}
