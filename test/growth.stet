@@ -1,6 +1,7 @@
-// Checks that a call which is about one case doesn't slow down as more cases are approved.
+// Checks that a call which is about one case doesn't slow down as more cases are approved. Only
+// finding offers, and testing a correction's conditions, have to look at the others.
 
-import ripple { Case, Rules }
+import ripple { Case, Condition, Refusal, Rules }
 
 const few = 50
 const many = 50_000
@@ -8,18 +9,66 @@ const many = 50_000
 // A search of the approved cases would be about `many / few` times slower.
 const max_slowdown = 30
 
+type Call =
+  | judge
+  | explain
+  | approve_new
+  | approve_again
+  | approve_misjudged
+  | approve_conflict
+  | offers_already_right
+  | offers_conflict
+  | correct_already_right
+  | correct_conflict
+  | correct_no_conditions
+  | correct_not_met
+
 fn numbered(n: Int) -> Case { Case.of([("n", :number(F64(n)))]) }
 
+// Makes a call, and returns whether it ended as it should. `known` is an approved case, and `new`
+// isn't.
+fn Call.make(self, edit rules: Rules, known: Case, new: Case) -> Bool {
+  unmet = [Condition("n", :missing)]
+  match self {
+    :judge => rules.judge(new) == "usual"
+    :explain => rules.explain(new) == [0]
+    :approve_new => refusal_of(() => rules.approve(new, "usual")) is none
+    :approve_again => refusal_of(() => rules.approve(known, "usual")) is none
+    :approve_misjudged => refusal_of(() => rules.approve(new, "odd")) is some(:misjudged(_))
+    :approve_conflict => refusal_of(() => rules.approve(known, "odd")) is some(:conflict(_))
+    :offers_already_right => refusal_of(() => _ = rules.offers(new, "usual")) == :already_right
+    :offers_conflict => refusal_of(() => _ = rules.offers(known, "odd")) is some(:conflict(_))
+    :correct_already_right => {
+      refusal_of(() => _ = rules.correct(new, "usual", unmet)) == :already_right
+    }
+    :correct_conflict => {
+      refusal_of(() => _ = rules.correct(known, "odd", unmet)) is some(:conflict(_))
+    }
+    :correct_no_conditions => refusal_of(() => _ = rules.correct(new, "odd", [])) == :no_conditions
+    :correct_not_met => {
+      refusal_of(() => _ = rules.correct(new, "odd", unmet)) is some(:not_met(_))
+    }
+  }
+}
+
+fn refusal_of(action: fn() fails Refusal) -> Refusal? {
+  action() catch refusal { return refusal }
+  none
+}
+
 // Takes the best of several rounds, so that a busy machine doesn't fail the test.
-fn time_refusal(approved_count: Size) -> Duration {
+fn Call.time(self, approved_count: Size) -> Duration {
   var rules = Rules("usual")
   for n in 0..approved_count { rules.approve(numbered(n), "usual") }
 
-  var best = 1h
+  // A search from either end would have far to go to find this one.
+  known = numbered(approved_count / 2)
+  var best = 1h, next = approved_count
   for _ in 0..5 {
     start = Clock.monotonic()
     for _ in 0..200 {
-      rules.approve(numbered(-1), "odd") catch :misjudged(_) {}
+      if not @make(edit rules, known, numbered(next)) { panic("a call ended the wrong way") }
+      next += 1
     }
 
     best = min(best, Clock.monotonic() - start)
@@ -29,7 +78,14 @@ fn time_refusal(approved_count: Size) -> Duration {
 }
 
 fn main() -> u8 {
-  (small, large) = (time_refusal(few), time_refusal(many))
-  Console.print("a refused approval: {small} with {few} approved cases, {large} with {many}")
-  if large > small * max_slowdown { 1 } else { 0 }
+  var code: u8 = 0
+  for call in Call.all {
+    (small, large) = (call.time(few), call.time(many))
+    if large > small * max_slowdown {
+      Console.print("{call.name} took {small} with {few} approved cases, and {large} with {many}")
+      code = 1
+    }
+  }
+
+  code
 }
