@@ -57,7 +57,7 @@ A condition tests one feature by `:equals`, `:differs`, `:below`, `:at_most`, `:
 | `:already_right` | There's nothing to correct, so call `approve`. |
 | `:not_met(condition)`, `:no_conditions` | A condition isn't true of the case, or none was picked. |
 
-Judging looks only at the exceptions along one path. Offering, correcting and a refused approval look at each approved case at one rule. With 100,000 cases of 20 features at one rule, approving them all takes about 0.15 s, and offering and correcting there about 0.5 s.
+Judging looks only at the exceptions along one path. Approving, whether or not it's refused, doesn't slow down as more cases are approved. Offering and correcting look at each approved case at one rule. With 100,000 cases of 20 features at one rule, approving them all takes about 0.15 s, and offering and correcting there about 0.5 s.
 
 ## What's proved
 `stet prove --list-claims` lists the claims behind these.

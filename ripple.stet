@@ -226,7 +226,7 @@ pub fn Rules.approve(edit self, case: Case, outcome: Str) fails Refusal {
     return
   }
 
-  if @approved[spot].cases.has(case) { fail :conflict(Approval { case, outcome: given }) }
+  if @approved[spot].has(case) { fail :conflict(Approval { case, outcome: given }) }
   fail :misjudged(given)
 }
 
@@ -352,7 +352,7 @@ fn Rules.spot_to_correct(self, case: Case, outcome: Str) -> RuleId fails Refusal
   spot = @tree.last_rule(case)
   given = @tree.rules[spot].outcome
   if given == outcome { fail :already_right }
-  if @approved[spot].cases.has(case) { fail :conflict(Approval { case, outcome: given }) }
+  if @approved[spot].has(case) { fail :conflict(Approval { case, outcome: given }) }
   spot
 }
 

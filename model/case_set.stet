@@ -3,8 +3,8 @@
 import xxh
 import ./cases { Case, Value }
 
-// `positions` finds the cases that have a fingerprint, so that adding one doesn't take a search of
-// them all.
+// `positions` finds the cases that have a fingerprint, so that finding or adding one doesn't take a
+// search of them all.
 pub type CaseSet { pub readonly cases: List<Case>, positions: Map<u64, List<Size>> }
   claim every _, similar in @positions {
     every position in similar { position < @cases.size }
@@ -19,6 +19,20 @@ pub fn CaseSet.new() -> CaseSet {
   claim result.cases.is_empty()
 
   CaseSet { cases: [], positions: Map() }
+}
+
+// Whether an identical case is there. Code should call this and not `cases.has`, which is a search.
+pub fn CaseSet.has(self, case: Case) -> Bool {
+  claim result == @cases.has(case)
+
+  prove every other in @cases {
+    if other == case { fingerprint_of(other) == fingerprint_of(case) }
+  } by {
+    identical_cases_have_one_fingerprint(other, case)
+  }
+
+  similar = @positions.get(fingerprint(case)) else return false
+  similar.any(position => @cases[position] == case)
 }
 
 // Adds a case at the end, unless an identical one is already there.

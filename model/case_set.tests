@@ -12,6 +12,8 @@ test "different cases with the same fingerprint are both kept" {
   expect fingerprint(flag) == fingerprint(number)
 
   var set = CaseSet()
+  set.add(flag)
+  expect set.has(flag) and not set.has(number)
   for case in [flag, number, number, flag] { set.add(case) }
-  expect set.cases == [flag, number]
+  expect set.cases == [flag, number] and set.has(number)
 }
