@@ -368,6 +368,9 @@ pub fn Rules.approved_at(self, id: RuleId) -> [Case] {
 
   claim every at, case in result { not result[..at].has(case) }
 
+  // They're in the order that they're kept, which is the order of approval.
+  claim identical(result, @approved[id].cases)
+
   prove every case: Case {
     every other, set in @approved {
       if set.cases.has(case) { other == @spot(case) }
