@@ -3,7 +3,9 @@
 ## Open questions about the spec
 - **Can an approval be taken back?** The spec gives no way, so there is none: an approved case keeps its outcome for good. To undo a slip, go back to an earlier copy of the rules.
 - **Does a case that was judged rightly count as approved?** Only if the user approves it. Judging a case records nothing.
-- **What should be offered for a case with no features, at the default rule, before any case is approved there?** Nothing is, since there's no feature to name. Accepting an exception with no conditions would change every case that ends at the default, so the user has to name a feature that the case lacks (rule 6).
+- **What should be offered for a case with no features, at the default rule, before any case is approved there?** Nothing is, since there's no feature to name. Accepting an exception with no conditions would change every case that ends at the default, so the user has to name a feature that the case lacks (rule 6). Naming one that no case has changes them all too, and is accepted.
+- **Should a number that a float can't hold exactly be refused?** It's rounded when it's read from JSON, so `{"id":9007199254740993}` and `{"id":9007199254740992}` are one case, and can't have different outcomes. Refusing it would protect long ids, but would also refuse long measurements, such as times in nanoseconds.
+- **Should every name with a space in it be printed in quotes?** An ordinary one isn't, so a feature named `a = 1 and b` prints like two conditions. Quotes would rule that out, but would clutter names such as `body mass`.
 
 ## Rules that must always hold
 1. After an accepted correction, the new case gets the outcome that I asked for.

@@ -36,14 +36,14 @@ demo/main.stet is a longer session.
 | `Rules(default_outcome)` | Starts with one rule, which gives every case that outcome. |
 | `judge(case)` | Returns the case's outcome. |
 | `explain(case)` | Returns the ids of the rules that applied, from the default to the last. |
-| `approve(case, outcome)` | Records a right answer, which the case then keeps. |
+| `approve(case, outcome)` | Records a right answer, which the case then keeps. To approve the rules' own answer, pass a copy: `Text(rules.judge(case))`. |
 | `offers(case, outcome)` | Returns conditions that separate a misjudged case, best first. Each says how many approved cases it `rules_out`, and whether it `is_enough` alone. |
 | `correct(case, outcome, conditions)` | Adds an exception, approves the case, and returns the new rule's id. The conditions can be offers or your own, and all have to hold. |
 | `all()`, `approved_at(id)` | Return the rules, each with its `parent` and the `cornerstone` case that prompted it, and the approved cases that end at one. |
 | `"{rules}"` | Prints the tree as an outline. |
 | `to_json()`, `Rules.from_json(text)` | Save and load. Loading makes every decision again, and fails if a file's decisions contradict each other. |
 
-A case has named features, each a `:text`, a `:flag` or a `:number`. A number is a finite F64, so check one from outside with `Number.of(x)`, and keep long ids as text. `json.decode<Case>` reads a plain object such as `{"flies":true,"kg":0.5}`.
+A case has named features, each a `:text`, a `:flag` or a `:number`. A number is a finite F64, so check one from outside with `Number.of(x)`, and keep long ids as text, since two that round to the same number count as identical. `json.decode_strict<Case>` reads a plain object such as `{"flies":true,"kg":0.5}`. So does `json.decode`, but it reads any half of a surrogate pair as U+FFFD, which can also make two ids alike.
 
 A condition tests one feature by `:equals`, `:differs`, `:below`, `:at_most`, `:at_least`, `:above`, `:present` or `:missing`. A feature that a case lacks passes only `:missing`.
 
@@ -91,10 +91,10 @@ The proofs rest on the claims of Stet's own libraries, and are about calls that 
 
 ## What's only tested
 - The JSON of saved rules, cases and conditions, the order of the approved cases after loading, and which decision a refused file is blamed on.
-- The form of each offer, such as `>=` and `<=` for a number, the order of offers that tie, and that none is repeated.
-- Printing, including the refusals' messages.
+- The form of each offer, such as `>=` and `<=` for a number, the order of offers that tie, that none is repeated, and that every feature is offered where nothing is approved yet.
+- Printing, including the refusals' messages, that no name, text or outcome can break a line, and that printing the outline ends.
 
-tests/model.tests compares whole sessions with a plain model, with and without saving and loading between the steps. test/large.stet runs 100,000 cases.
+tests/model.tests compares whole sessions with a plain model, with and without saving and loading between the steps. test/large.stet runs 100,000 cases, and test/growth.stet checks which calls keep their speed as cases are approved.
 
 ## What's checked at run time
 No index in the package can be out of range, which is proved. A panic checks that the id given to `approved_at` is a rule's, that a number given as a `Number` is finite, that a number which is being saved prints as valid JSON, and that no count overflows.

@@ -86,3 +86,14 @@ test "a case is read from a plain object" {
   bad = each(`{"a":1,"a":2}`, `{"a":null}`, `{"a":[1]}`, `{"a":1e999}`)
   expect json.decode<Case>(bad) fails json.Error { .. }
 }
+
+test "a strict read refuses half of a surrogate pair, which would make two ids alike" {
+  expect json.decode_strict<Case>(saved_crow) == crow()
+  expect json.decode_strict<Case>(`{"id":"\ud800"}`) fails json.Error { .. }
+  expect json.decode<Case>(`{"id":"\ud800"}`) == json.decode<Case>(`{"id":"\ud801"}`)
+}
+
+test "a number that a float can't hold is rounded" {
+  expect json.decode_strict<Case>(`{"id":9007199254740993}`)
+    == Case.of([("id", :number(9007199254740992.0))])
+}
