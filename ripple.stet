@@ -2,7 +2,7 @@
 
 pub module
 
-part saving
+part saving, old_files
 
 // A release proves that no index is out of range.
 must only panic explicitly
@@ -40,6 +40,8 @@ pub type Refusal =
   | not_met(Condition)
   // This approved case meets all of the conditions too, and would lose its outcome.
   | disturbs(Approval)
+  // No rule has this id.
+  | no_such_rule(Int)
 
 pub Refusal is Shown {
   fn text(self) -> Text {
@@ -51,6 +53,7 @@ pub Refusal is Shown {
       :not_met(condition) => "{condition} isn't true of the case"
       :disturbs(approval) =>
         "that would disturb {approval.case}, approved as {label(approval.outcome)}"
+      :no_such_rule(id) => "there's no rule {id}"
     }
   }
 }
@@ -61,10 +64,6 @@ pub type Rules { tree: Tree, approved: List<CaseSet> }
   claim @approved.size == @tree.rules.size
   claim every id, set in @approved {
     every case in set.cases { @tree.end(case) == id }
-  }
-  // The case that prompted an exception is the first that's approved there.
-  claim every id in 1..@approved.size {
-    @tree.rules[id].cornerstone is some(case) and identical(@approved[id].cases.first(), case)
   }
   // Each exception has a condition, and gives another outcome than its parent does.
   claim every rule in @tree.rules {

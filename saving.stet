@@ -2,11 +2,20 @@
 
 part of ripple
 
-// What's saved is the expert's decisions and not the tree. Loading makes them again, so a damaged
-// or edited file gets the same checks as the expert did.
-data Saved { default_outcome: Text, corrections: List<Correction>, approvals: List<Approval> }
-data Correction { case: Case, outcome: Text, conditions: List<Condition> }
+// Loading attaches each exception and makes each approval again, so a damaged or edited file can't
+// approve a case with an outcome that its rules don't give.
+data Saved {
+  default_outcome: Text,
+  exceptions: List<Exception>?,
+  // Files from before rules could be amended have these instead.
+  corrections: List<Correction>?,
+  approvals: List<Approval>,
+} where (exceptions is none) != (corrections is none), "must have exceptions or corrections"
+
 Saved is Json { is_saved = true }
+
+// `case` is the one that prompted it.
+data Exception { parent: RuleId, case: Case, outcome: Text, conditions: List<Condition> }
 
 // A saved decision about this case can't be made again, given the ones before it.
 pub data Inconsistent { case: Case, refusal: Refusal }
@@ -30,29 +39,25 @@ pub proof fn saved_rules_load_again(rules: Rules, case: Case, outcome: Str) {
 
 // Whether these are the decisions behind the rules, with none left out and none made up.
 spec fn Saved.describes(self, rules: Rules) -> Bool {
-  @has_tree_of(rules) and every case: Case {
-    every outcome: Text {
-      rules.is_approved(case, outcome)
-        == (corrects(@corrections, case, outcome) or approves(@approvals, case, outcome))
+  @default_outcome == rules.tree.rules[0].outcome
+    and (if @exceptions is some(exceptions) { lists(exceptions, rules.tree.rules) })
+    and (if @corrections is some(corrections) { made(corrections, rules.tree.rules) })
+    and every case: Case {
+      every outcome: Text {
+        is_corrected = @corrections is some(corrections) and corrects(corrections, case, outcome)
+        rules.is_approved(case, outcome) == (is_corrected or approves(@approvals, case, outcome))
+      }
     }
-  }
 }
 
-spec fn Saved.has_tree_of(self, rules: Rules) -> Bool {
-  @default_outcome == rules.tree.rules[0].outcome and made(@corrections, rules.tree.rules)
-}
-
-// Whether each rule after the default has the case, outcome and conditions of one correction.
-spec fn made(corrections: [Correction], rules: [Rule]) -> Bool {
-  rules.size == corrections.size + 1 and every at, each in corrections {
-    identical(rules[at + 1].cornerstone, each.case)
+// Whether the rules after the default are these exceptions.
+spec fn lists(exceptions: [Exception], rules: [Rule]) -> Bool {
+  rules.size == exceptions.size + 1 and every at, each in exceptions {
+    rules[at + 1].parent == each.parent
+      and identical(rules[at + 1].cornerstone, each.case)
       and rules[at + 1].outcome == each.outcome
       and identical(rules[at + 1].conditions, each.conditions)
   }
-}
-
-spec fn corrects(corrections: [Correction], case: Case, outcome: Str) -> Bool {
-  any each in corrections { each.case == case and each.outcome == outcome }
 }
 
 spec fn approves(approvals: [Approval], case: Case, outcome: Str) -> Bool {
@@ -60,42 +65,21 @@ spec fn approves(approvals: [Approval], case: Case, outcome: Str) -> Bool {
 }
 
 fn Rules.decisions(self) -> Saved {
-  claim result.describes(self)
+  claim result.describes(self) and result.corrections is none
 
-  var saved = Saved { default_outcome: @all()[0].outcome, corrections: [], approvals: [] }
+  var approvals = List<Approval>()
   for id, rule in @all() {
-    invariant made(saved.corrections, @tree.rules[..max(id, 1)])
-    invariant every case: Case {
-      every outcome: Text {
-        approves(saved.approvals, case, outcome) == any done in 0..id {
-          @approved[done].cases.has(case) and @tree.rules[done].outcome == outcome
-        }
-      }
-    }
-
-    if rule.cornerstone is some(case) {
-      saved.corrections.push(Correction {
-        case,
-        outcome: rule.outcome,
-        conditions: rule.conditions,
-      })
-    }
-
-    spec earlier = saved.approvals
-    for at, case in @approved_at(id) {
-      invariant every other: Case {
-        every outcome: Text {
-          approves(saved.approvals, other, outcome)
-            == (approves(earlier, other, outcome)
-              or (@approved[id].cases[..at].has(other) and rule.outcome == outcome))
-        }
-      }
-
-      saved.approvals.push(Approval { case, outcome: rule.outcome })
-    }
+    for case in @approved_at(id) { approvals.push(Approval { case, outcome: rule.outcome }) }
   }
 
-  saved
+  exceptions = @all()[1..].map(rule => Exception {
+    parent: rule.parent else panic("only the default has no parent"),
+    case: rule.cornerstone else panic("only the default has no case"),
+    outcome: rule.outcome,
+    conditions: rule.conditions,
+  })
+
+  Saved { default_outcome: @all()[0].outcome, exceptions, corrections: none, approvals }
 }
 
 fn Saved.replay(take self) -> Rules fails Inconsistent {
@@ -103,75 +87,41 @@ fn Saved.replay(take self) -> Rules fails Inconsistent {
 
   // What was saved always loads, as the same tree.
   claim every original: Rules {
-    if @describes(original) { succeeds and identical(result.all(), original.all()) }
+    if @describes(original) and (@corrections is none or original.is_as_corrected()) {
+      succeeds and identical(result.all(), original.all())
+    }
   }
 
-  var rules = @replay_corrections()
-  prove every original: Rules {
-    if @describes(original) {
-      every each in @approvals { rules.judge(each.case) == each.outcome }
-    }
-  } by {
-    saved_approvals_are_right(self, original, rules)
+  var rules = match (@exceptions, @corrections) {
+    (some(exceptions), _) => restore(@default_outcome, exceptions)
+    (_, some(corrections)) => replay_corrections(@default_outcome, corrections)
+    else => panic("a file has one or the other")
   }
 
   rules.approve_all(take @approvals)
   rules
 }
 
-fn Saved.replay_corrections(self) -> Rules fails Inconsistent {
-  claim if succeeds { @has_tree_of(result) }
-  claim if succeeds {
-    every case: Case {
-      every outcome: Text {
-        result.is_approved(case, outcome) == corrects(@corrections, case, outcome)
-      }
-    }
-  }
-
-  claim every original: Rules {
-    if @has_tree_of(original) {
-      succeeds and identical(result.tree.rules, original.tree.rules)
-    }
-  }
-
-  var rules = Rules(@default_outcome)
-  for at, each in @corrections {
-    invariant rules.tree.rules[0].outcome == @default_outcome
-      and made(@corrections[..at], rules.tree.rules)
-
-    // So far, just the corrected cases are approved.
-    invariant every case: Case {
-      every outcome: Text {
-        rules.is_approved(case, outcome) == corrects(@corrections[..at], case, outcome)
-      }
-    }
-
-    invariant every original: Rules {
-      if @has_tree_of(original) { is_start_of(rules, original) }
-    }
-
-    prove every original: Rules {
-      if @has_tree_of(original) { is_next(each, rules, original) }
-    } by {
-      next_correction_is_accepted(each, rules, original)
-    }
-
-    // This pass adds one correction to those made so far. Saying so keeps the search short.
-    prove every case: Case {
-      every outcome: Text {
-        corrects(@corrections[..at + 1], case, outcome)
-          == (corrects(@corrections[..at], case, outcome)
-            or (case == each.case and outcome == each.outcome))
-      }
-    }
-
-    _ = rules.correct(each.case, each.outcome, each.conditions) catch refusal {
+// Returns rules with these exceptions, and no approved case.
+fn restore(default_outcome: Str, exceptions: [Exception]) -> Rules fails Inconsistent {
+  var restored = Tree(default_outcome)
+  for each in exceptions {
+    if each.refusal(restored.rules) is some(refusal) {
       fail Inconsistent { case: each.case, refusal }
     }
+
+    _ = restored.attach(each.parent, each.conditions, each.outcome, each.case)
   }
 
-  rules
+  approved = List.filled(restored.rules.size, CaseSet())
+  Rules { tree: restored, approved }
+}
+
+// Returns why no call could have added this exception to the rules before it.
+fn Exception.refusal(self, earlier: [Rule]) -> Refusal? {
+  parent = earlier.get(@parent) else return :no_such_rule(@parent)
+  if @outcome == parent.outcome { return :already_right }
+  if @conditions.is_empty() { :no_conditions } else { none }
 }
 
 // Takes the list so that each case is freed once it's stored, or loading would hold them all twice.
@@ -210,58 +160,4 @@ fn Rules.approve_all(edit self, take approvals: List<Approval>) fails Inconsiste
       fail Inconsistent { case: each.case, refusal }
     }
   }
-}
-
-proof fn saved_approvals_are_right(saved: Saved, original: Rules, rules: Rules) {
-  require saved.describes(original) and identical(rules.tree.rules, original.tree.rules)
-  claim every each in saved.approvals { rules.judge(each.case) == each.outcome }
-
-  prove every each in saved.approvals { rules.judge(each.case) == each.outcome } by {
-    prove approves(saved.approvals, each.case, each.outcome)
-    approved_case_has_its_outcome(original, each.case, each.outcome)
-  }
-}
-
-// Whether `rules` has the first rules of `original`, and no approved case that a later one takes.
-spec fn is_start_of(rules: Rules, original: Rules) -> Bool {
-  count = rules.tree.rules.size
-  count <= original.tree.rules.size
-    and identical(rules.tree.rules, original.tree.rules[..count])
-    and every set in rules.approved {
-      every case in set.cases { original.spot(case) < count }
-    }
-}
-
-// Whether a correction would be accepted, and attached where the next rule of `original` is.
-spec fn is_next(next: Correction, rules: Rules, original: Rules) -> Bool {
-  id = rules.tree.rules.size
-  rules.is_correctable(next.case, next.outcome)
-    and not next.conditions.is_empty()
-    and next.case.meets_all(next.conditions)
-    and not rules.approved_near(next.case).any(other => other.meets_all(next.conditions))
-    and original.spot(next.case) == id
-    and original.tree.rules[id].parent == rules.spot(next.case)
-}
-
-// If the rule had taken a case that's approved so far, that case would end at it or beyond it.
-proof fn next_correction_is_accepted(next: Correction, rules: Rules, original: Rules) {
-  spec id = rules.tree.rules.size
-  spec all = original.tree.rules
-
-  require is_start_of(rules, original) and id < all.size
-  require identical(all[id].cornerstone, next.case), all[id].outcome == next.outcome
-  require identical(all[id].conditions, next.conditions)
-
-  claim is_next(next, rules, original)
-
-  prove original.spot(next.case) == id
-  tree.end_is_reached(all, all.size, next.case)
-  tree.later_rules_are_ignored(rules.tree.rules, all, id, next.case)
-  prove all[id].parent == rules.spot(next.case) and next.case.meets_all(next.conditions)
-  prove every other in rules.approved_near(next.case) { not other.meets_all(next.conditions) } by {
-    tree.later_rules_are_ignored(rules.tree.rules, all, id, other)
-    tree.later_rules_only_go_further(all, id + 1, all.size, other)
-  }
-
-  approved_at_its_spot(rules, next.case)
 }

@@ -20,7 +20,8 @@ pub data Rule {
 pub type Tree { pub readonly rules: List<Rule>, pub readonly exceptions: List<List<RuleId>> }
   claim @rules.size >= 1 and @exceptions.size == @rules.size
   claim every id, rule in @rules { (rule.parent is none) == (id == 0) }
-  claim @rules[0].conditions.is_empty() and @rules[0].cornerstone is none
+  claim every id, rule in @rules { (rule.cornerstone is none) == (id == 0) }
+  claim @rules[0].conditions.is_empty()
   claim every id, rule in @rules {
     if rule.parent is some(parent) { parent < id and @exceptions[parent].has(id) }
   }

@@ -1,5 +1,5 @@
 import json
-import ripple { Approval, Case, Condition, Inconsistent, Refusal, Rules }
+import ripple { Case, Condition, Inconsistent, Refusal, Rules }
 import ./animals { bat, crow, dog, first_rules, grown_rules, has_skin }
 
 const saved_dog = `{"skin":"fur","flies":false,"kg":20}`
@@ -7,8 +7,8 @@ const saved_crow = `{"skin":"feathers","flies":true,"kg":0.5}`
 const saved_flies = `{"feature":"flies","test":{"equals":true}}`
 
 fn saved_first_rules() -> Text {
-  `{"default_outcome":"mammal","corrections":[`
-    + `{"case":`
+  `{"default_outcome":"mammal","exceptions":[`
+    + `{"parent":0,"case":`
     + saved_crow
     + `,"outcome":"bird","conditions":[`
     + saved_flies
@@ -56,16 +56,28 @@ test "a file that was edited to disturb an approved case is refused" {
 }
 
 test "a file that gives one case two outcomes is refused" {
-  edited = saved_first_rules().replace(saved_dog, saved_crow)
+  edited = saved_first_rules()
+    .replace(`"bird"}]}`, `"bird"},{"case":` + saved_crow + `,"outcome":"mammal"}]}`)
   expect Rules.from_json(edited) fails Inconsistent { refusal: :conflict(_), .. }
 }
 
-test "a file whose corrections contradict each other is refused, with both cases" {
-  edited = grown_rules().to_json().replace(`{"equals":"fur"}`, `"present"`)
-  disturbed = Refusal.disturbs(Approval { case: crow(), outcome: "bird" })
-  expect Rules.from_json(edited) fails Inconsistent { case: bat(), refusal: disturbed }
-  expect "{Inconsistent { case: bat(), refusal: disturbed }}"
-    == "the saved decision about {bat()} is refused: {disturbed}"
+test "an exception that no call could have added is refused" {
+  (part, edited, refusal) = each(
+    (`"parent":0`, `"parent":1`, Refusal.no_such_rule(1)),
+    (saved_flies, "", Refusal.no_conditions),
+    (`"bird"`, `"mammal"`, Refusal.already_right),
+  )
+  expect Rules.from_json(saved_first_rules().replace(part, edited)) fails Inconsistent {
+    case: crow(),
+    refusal,
+  }
+}
+
+test "a file has either exceptions or corrections" {
+  lists = each("", `"exceptions":null,`, `"exceptions":[],"corrections":[],`)
+  expect Rules.from_json(`{"default_outcome":"a",` + lists + `"approvals":[]}`) fails json.Error {
+    ..,
+  }
 }
 
 test "a limit that isn't a finite number is refused" {

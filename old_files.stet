@@ -1,0 +1,134 @@
+// Loads the corrections in a file from before rules could be amended. They're made again, and get
+// the same checks as the expert did.
+
+part of ripple
+
+data Correction { case: Case, outcome: Text, conditions: List<Condition> }
+
+// Whether the case that prompted each exception still ends there, as it always did in those files.
+spec fn Rules.is_as_corrected(self) -> Bool {
+  every id in 1..@tree.rules.size {
+    @tree.rules[id].cornerstone is some(case) and @spot(case) == id
+  }
+}
+
+spec fn grew(default_outcome: Str, corrections: [Correction], rules: Rules) -> Bool {
+  default_outcome == rules.tree.rules[0].outcome
+    and made(corrections, rules.tree.rules)
+    and rules.is_as_corrected()
+}
+
+// Whether each rule after the default has the case, outcome and conditions of one correction.
+spec fn made(corrections: [Correction], rules: [Rule]) -> Bool {
+  rules.size == corrections.size + 1 and every at, each in corrections {
+    identical(rules[at + 1].cornerstone, each.case)
+      and rules[at + 1].outcome == each.outcome
+      and identical(rules[at + 1].conditions, each.conditions)
+  }
+}
+
+spec fn corrects(corrections: [Correction], case: Case, outcome: Str) -> Bool {
+  any each in corrections { each.case == case and each.outcome == outcome }
+}
+
+fn replay_corrections(default_outcome: Str, corrections: [Correction]) -> Rules fails Inconsistent {
+  claim if succeeds {
+    result.all()[0].outcome == default_outcome and made(corrections, result.all())
+  }
+
+  claim if succeeds {
+    every case: Case {
+      every outcome: Text {
+        result.is_approved(case, outcome) == corrects(corrections, case, outcome)
+      }
+    }
+  }
+
+  claim every original: Rules {
+    if grew(default_outcome, corrections, original) {
+      succeeds and identical(result.tree.rules, original.tree.rules)
+    }
+  }
+
+  var rules = Rules(default_outcome)
+  for at, each in corrections {
+    invariant rules.tree.rules[0].outcome == default_outcome
+      and made(corrections[..at], rules.tree.rules)
+
+    // So far, just the corrected cases are approved.
+    invariant every case: Case {
+      every outcome: Text {
+        rules.is_approved(case, outcome) == corrects(corrections[..at], case, outcome)
+      }
+    }
+
+    invariant every original: Rules {
+      if grew(default_outcome, corrections, original) { is_start_of(rules, original) }
+    }
+
+    prove every original: Rules {
+      if grew(default_outcome, corrections, original) { is_next(each, rules, original) }
+    } by {
+      next_correction_is_accepted(each, rules, original)
+    }
+
+    // This pass adds one correction to those made so far. Saying so keeps the search short.
+    prove every case: Case {
+      every outcome: Text {
+        corrects(corrections[..at + 1], case, outcome)
+          == (corrects(corrections[..at], case, outcome)
+            or (case == each.case and outcome == each.outcome))
+      }
+    }
+
+    _ = rules.correct(each.case, each.outcome, each.conditions) catch refusal {
+      fail Inconsistent { case: each.case, refusal }
+    }
+  }
+
+  rules
+}
+
+// Whether `rules` has the first rules of `original`, and no approved case that a later one takes.
+spec fn is_start_of(rules: Rules, original: Rules) -> Bool {
+  count = rules.tree.rules.size
+  count <= original.tree.rules.size
+    and identical(rules.tree.rules, original.tree.rules[..count])
+    and every set in rules.approved {
+      every case in set.cases { original.spot(case) < count }
+    }
+}
+
+// Whether a correction would be accepted, and attached where the next rule of `original` is.
+spec fn is_next(next: Correction, rules: Rules, original: Rules) -> Bool {
+  id = rules.tree.rules.size
+  rules.is_correctable(next.case, next.outcome)
+    and not next.conditions.is_empty()
+    and next.case.meets_all(next.conditions)
+    and not rules.approved_near(next.case).any(other => other.meets_all(next.conditions))
+    and original.spot(next.case) == id
+    and original.tree.rules[id].parent == rules.spot(next.case)
+}
+
+// If the rule had taken a case that's approved so far, that case would end at it or beyond it.
+proof fn next_correction_is_accepted(next: Correction, rules: Rules, original: Rules) {
+  spec id = rules.tree.rules.size
+  spec all = original.tree.rules
+
+  require original.is_as_corrected() and is_start_of(rules, original) and id < all.size
+  require identical(all[id].cornerstone, next.case), all[id].outcome == next.outcome
+  require identical(all[id].conditions, next.conditions)
+
+  claim is_next(next, rules, original)
+
+  prove original.spot(next.case) == id
+  tree.end_is_reached(all, all.size, next.case)
+  tree.later_rules_are_ignored(rules.tree.rules, all, id, next.case)
+  prove all[id].parent == rules.spot(next.case) and next.case.meets_all(next.conditions)
+  prove every other in rules.approved_near(next.case) { not other.meets_all(next.conditions) } by {
+    tree.later_rules_are_ignored(rules.tree.rules, all, id, other)
+    tree.later_rules_only_go_further(all, id + 1, all.size, other)
+  }
+
+  approved_at_its_spot(rules, next.case)
+}

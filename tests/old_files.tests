@@ -1,0 +1,35 @@
+// Files that were saved before rules could be amended.
+
+import ripple { Approval, Inconsistent, Refusal, Rules }
+import ./animals { bat, crow, dog, grown_rules }
+
+const saved_dog = `{"skin":"fur","flies":false,"kg":20}`
+const saved_crow = `{"skin":"feathers","flies":true,"kg":0.5}`
+
+// What `grown_rules` was saved as.
+const old_file: Str = embed "old_animals.json"
+
+test "an old file loads as the same rules" { expect Rules.from_json(old_file) == grown_rules() }
+
+test "a corrected case is approved even if the file doesn't list it" {
+  edited = old_file.replace(`{"case":` + saved_crow + `,"outcome":"bird"},`, "")
+  expect edited != old_file and Rules.from_json(edited) == Rules.from_json(old_file)
+}
+
+test "an old file that was edited to disturb an approved case is refused" {
+  edited = old_file.replace(`{"equals":"feathers"}`, `"present"`)
+  expect Rules.from_json(edited) fails Inconsistent { case: dog(), refusal: :misjudged("bird") }
+}
+
+test "an old file that gives one case two outcomes is refused" {
+  edited = old_file.replace(saved_dog, saved_crow)
+  expect Rules.from_json(edited) fails Inconsistent { refusal: :conflict(_), .. }
+}
+
+test "a file whose corrections contradict each other is refused, with both cases" {
+  edited = old_file.replace(`{"equals":"fur"}`, `"present"`)
+  disturbed = Refusal.disturbs(Approval { case: crow(), outcome: "bird" })
+  expect Rules.from_json(edited) fails Inconsistent { case: bat(), refusal: disturbed }
+  expect "{Inconsistent { case: bat(), refusal: disturbed }}"
+    == "the saved decision about {bat()} is refused: {disturbed}"
+}
