@@ -94,9 +94,7 @@ spec fn is_start_of(rules: Rules, original: Rules) -> Bool {
   count = rules.tree.rules.size
   count <= original.tree.rules.size
     and identical(rules.tree.rules, original.tree.rules[..count])
-    and every set in rules.approved {
-      every case in set.cases { original.spot(case) < count }
-    }
+    and every case in rules.approved_cases() { original.spot(case) < count }
 }
 
 // Whether a correction would be accepted, and attached where the next rule of `original` is.

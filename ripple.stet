@@ -8,8 +8,8 @@ part saving, old_files
 must only panic explicitly
 
 import json { Json }
-import ./model/case_set { CaseSet }
 import ./model/cases
+import ./model/ledger { Ledger }
 import ./model/offers { covers_differences, is_best_first, separating }
 import ./model/printing { label }
 import ./model/tree { Tree }
@@ -58,13 +58,11 @@ pub Refusal is Shown {
   }
 }
 
-// `approved[id]` has the approved cases whose reasoning ends at rule `id`, oldest first. They never
-// move to another rule, since an exception that would take one of them is refused.
-pub type Rules { tree: Tree, approved: List<CaseSet> }
-  claim @approved.size == @tree.rules.size
-  claim every id, set in @approved {
-    every case in set.cases { @tree.end(case) == id }
-  }
+pub type Rules { tree: Tree, approved: Ledger }
+  claim @approved.at_rule.size == @tree.rules.size
+  // Each approved case is kept once, at the rule where its reasoning ends.
+  claim every at, case in @approved.cases() { @tree.end(case) == @approved.spots[at] }
+  claim every at, case in @approved.cases() { not @approved.cases()[..at].has(case) }
   // Each exception has a condition, and gives another outcome than its parent does.
   claim every rule in @tree.rules {
     if rule.parent is some(parent) {
@@ -73,13 +71,13 @@ pub type Rules { tree: Tree, approved: List<CaseSet> }
         and rule.outcome != @tree.rules[parent].outcome
     }
   }
-  // A rule's approved cases only grow at the end, so they're listed oldest first.
+  // The approved cases only grow at the end, so they're listed oldest first.
   claim every pub method {
-    every id, set in old @approved {
-      id < @approved.size
-        and set.cases.size <= @approved[id].cases.size
-        and identical(@approved[id].cases[..set.cases.size], set.cases)
-    }
+    (old self).approved_cases().size <= @approved_cases().size
+      and identical(
+        @approved_cases()[..(old self).approved_cases().size],
+        (old self).approved_cases(),
+      )
   }
   // No call takes an approval away.
   claim every pub method {
@@ -90,9 +88,12 @@ pub type Rules { tree: Tree, approved: List<CaseSet> }
     }
   }
 
-// Whether this case, or an identical one, is among the approved cases of a rule with this outcome.
+// Every approved case, oldest approval first.
+pub spec fn Rules.approved_cases(self) -> [Case] { @approved.cases() }
+
+// Whether this case, or an identical one, is approved and ends at a rule with this outcome.
 pub spec fn Rules.is_approved(self, case: Case, outcome: Str) -> Bool {
-  any id, set in @approved { set.cases.has(case) and @tree.rules[id].outcome == outcome }
+  @approved_cases().has(case) and @tree.rules[@spot(case)].outcome == outcome
 }
 
 // Whether the approvals are those of `before` and this one, with none lost and no other added.
@@ -109,7 +110,7 @@ pub spec fn Rules.adds_only(self, before: Rules, case: Case, outcome: Str) -> Bo
 pub spec fn Rules.spot(self, case: Case) -> Int { @tree.end(case) }
 
 // The approved cases whose reasoning ends at the same rule as this case's.
-pub spec fn Rules.approved_near(self, case: Case) -> [Case] { @approved[@spot(case)].cases }
+pub spec fn Rules.approved_near(self, case: Case) -> [Case] { @approved.at_rule[@spot(case)].cases }
 
 // Whether the case is misjudged, and no approval stands in the way of giving it this outcome.
 pub spec fn Rules.is_correctable(self, case: Case, outcome: Str) -> Bool {
@@ -154,8 +155,8 @@ pub proof fn identical_cases_have_one_outcome(rules: Rules, a: Approval, b: Appr
 }
 
 proof fn approved_at_its_spot(rules: Rules, case: Case) {
-  claim every id, set in rules.approved {
-    if set.cases.has(case) { id == rules.spot(case) }
+  claim every id, set in rules.approved.at_rule {
+    set.cases.has(case) == (rules.approved_cases().has(case) and id == rules.spot(case))
   }
 
   prove every other: Case {
@@ -165,20 +166,6 @@ proof fn approved_at_its_spot(rules: Rules, case: Case) {
   }
 }
 
-// If one rule's approved cases gain a case, that's the only new approval.
-proof fn one_case_added(before: Rules, after: Rules, at: Int, case: Case) {
-  require before.approved.size <= after.approved.size, 0 <= at < after.approved.size
-  require every id, rule in before.tree.rules { after.tree.rules[id].outcome == rule.outcome }
-  require every id, set in after.approved {
-    every other: Case {
-      was_there = id < before.approved.size and before.approved[id].cases.has(other)
-      set.cases.has(other) == (was_there or (id == at and other == case))
-    }
-  }
-
-  claim after.adds_only(before, case, after.tree.rules[at].outcome)
-}
-
 // Returns rules that give every case the same outcome.
 pub fn Rules.new(take default_outcome: Text) -> Rules {
   claim every case: Case { result.judge(case) == default_outcome }
@@ -186,7 +173,7 @@ pub fn Rules.new(take default_outcome: Text) -> Rules {
     every outcome: Text { not result.is_approved(case, outcome) }
   }
 
-  Rules { tree: Tree(default_outcome), approved: [CaseSet()] }
+  Rules { tree: Tree(default_outcome), approved: Ledger(1) }
 }
 
 // Returns the outcome that the rules give a case.
@@ -206,7 +193,12 @@ pub fn Rules.approve(edit self, case: Case, outcome: Str) fails Refusal {
   claim succeeds == ((old self).judge(case) == outcome)
   claim if succeeds { @is_approved(case, outcome) } else { identical(self, old self) }
   claim if succeeds { @adds_only(old self, case, outcome) }
-  claim if (old self).is_approved(case, outcome) { identical(self, old self) }
+  claim if (old self).is_approved(case, outcome) {
+    identical(self, old self)
+  } else if succeeds {
+    identical(@approved_cases(), (old self).approved_cases() + [case])
+  }
+
   claim identical(@tree, old @tree)
   claim if fails refusal {
     if refusal is :misjudged(given) {
@@ -220,12 +212,11 @@ pub fn Rules.approve(edit self, case: Case, outcome: Str) fails Refusal {
   spot = @tree.last_rule(case)
   given = @tree.rules[spot].outcome
   if given == outcome {
-    @approved[spot].add(case)
-    proof one_case_added(old self, self, spot, case)
+    @approved.add(spot, case)
     return
   }
 
-  if @approved[spot].has(case) { fail :conflict(Approval { case, outcome: given }) }
+  if @approved.at_rule[spot].has(case) { fail :conflict(Approval { case, outcome: given }) }
   fail :misjudged(given)
 }
 
@@ -251,7 +242,7 @@ pub fn Rules.offers(self, case: Case, outcome: Str) -> List<Offer> fails Refusal
   claim if succeeds { result.is_empty() == @has_nothing_to_offer(case) }
   claim if succeeds { is_best_first(result) }
 
-  separating(case, @approved[@spot_to_correct(case, outcome)].cases)
+  separating(case, @approved.at_rule[@spot_to_correct(case, outcome)].cases)
 }
 
 // Gives a misjudged case its right outcome, by a new exception to the rule where its reasoning
@@ -268,6 +259,10 @@ pub fn Rules.correct(edit self, case: Case, outcome: Str, conditions: [Condition
   claim succeeds == (is_well_formed and not would_disturb)
   claim if succeeds { @judge(case) == outcome and @is_approved(case, outcome) }
   claim if succeeds { @adds_only(before, case, outcome) }
+  claim if succeeds {
+    identical(@approved_cases(), before.approved_cases() + [case])
+  }
+
   claim if fails { identical(self, before) }
 
   // A refusal shows an approved case that the exception would have taken, with its own outcome.
@@ -329,15 +324,14 @@ pub fn Rules.correct(edit self, case: Case, outcome: Str, conditions: [Condition
     fail :not_met(condition)
   }
 
-  if @approved[spot].cases.first_where(other => other.meets_all(conditions)) is some(other) {
+  if @approved.at_rule[spot].cases.first_where(other => other.meets_all(conditions))
+      is some(other) {
     fail :disturbs(Approval { case: other, outcome: @tree.rules[spot].outcome })
   }
 
-  var approved = CaseSet()
-  approved.add(case)
-  @approved.push(approved)
   id = @tree.attach(spot, conditions, outcome, case)
-  proof one_case_added(before, self, id, case)
+  @approved.add_rule()
+  @approved.add(id, case)
   id
 }
 
@@ -351,7 +345,7 @@ fn Rules.spot_to_correct(self, case: Case, outcome: Str) -> RuleId fails Refusal
   spot = @tree.last_rule(case)
   given = @tree.rules[spot].outcome
   if given == outcome { fail :already_right }
-  if @approved[spot].has(case) { fail :conflict(Approval { case, outcome: given }) }
+  if @approved.at_rule[spot].has(case) { fail :conflict(Approval { case, outcome: given }) }
   spot
 }
 
@@ -367,18 +361,10 @@ pub fn Rules.approved_at(self, id: RuleId) -> [Case] {
 
   claim every at, case in result { not result[..at].has(case) }
 
-  // They're in the order that they're kept, which is the order of approval.
-  claim identical(result, @approved[id].cases)
+  // They're in the order of approval.
+  claim identical(result, @approved_cases().filter(case => @spot(case) == id))
 
-  prove every case: Case {
-    every other, set in @approved {
-      if set.cases.has(case) { other == @spot(case) }
-    }
-  } by {
-    approved_at_its_spot(self, case)
-  }
-
-  @approved[id].cases
+  @approved.at_rule[id].cases
 }
 
 // Prints as an outline, with a line for each rule.

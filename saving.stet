@@ -9,6 +9,7 @@ data Saved {
   exceptions: List<Exception>?,
   // Files from before rules could be amended have these instead.
   corrections: List<Correction>?,
+  // These are oldest first.
   approvals: List<Approval>,
 } where (exceptions is none) != (corrections is none), "must have exceptions or corrections"
 
@@ -68,8 +69,8 @@ fn Rules.decisions(self) -> Saved {
   claim result.describes(self) and result.corrections is none
 
   var approvals = List<Approval>()
-  for id, rule in @all() {
-    for case in @approved_at(id) { approvals.push(Approval { case, outcome: rule.outcome }) }
+  for at, case in take @approved.oldest_first() {
+    approvals.push(Approval { case, outcome: @all()[@approved.spots[at]].outcome })
   }
 
   exceptions = @all()[1..].map(rule => Exception {
@@ -113,7 +114,7 @@ fn restore(default_outcome: Str, exceptions: [Exception]) -> Rules fails Inconsi
     _ = restored.attach(each.parent, each.conditions, each.outcome, each.case)
   }
 
-  approved = List.filled(restored.rules.size, CaseSet())
+  approved = Ledger(restored.rules.size)
   Rules { tree: restored, approved }
 }
 

@@ -35,8 +35,9 @@ pub fn CaseSet.has(self, case: Case) -> Bool {
   similar.any(position => @cases[position] == case)
 }
 
-// Adds a case at the end, unless an identical one is already there.
-pub fn CaseSet.add(edit self, case: Case) {
+// Adds a case at the end, unless an identical one is already there. Returns whether it did.
+pub fn CaseSet.add(edit self, case: Case) -> ignorable Bool {
+  claim result == not (old @cases).has(case)
   claim if (old @cases).has(case) {
     identical(self, old self)
   } else {
@@ -54,9 +55,10 @@ pub fn CaseSet.add(edit self, case: Case) {
   }
 
   edit similar = @positions.get_or_insert(fingerprint(case), [])
-  if similar.any(position => @cases[position] == case) { return }
+  if similar.any(position => @cases[position] == case) { return false }
   similar.push(@cases.size)
   @cases.push(case)
+  true
 }
 
 // Adding up the features' hashes ignores their order.

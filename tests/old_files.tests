@@ -9,7 +9,20 @@ const saved_crow = `{"skin":"feathers","flies":true,"kg":0.5}`
 // What `grown_rules` was saved as.
 const old_file: Str = embed "old_animals.json"
 
-test "an old file loads as the same rules" { expect Rules.from_json(old_file) == grown_rules() }
+test "an old file's corrected cases count as oldest, and then its other approvals" {
+  var rules = Rules("mammal")
+  for rule in grown_rules().all()[1..] {
+    _ = rules.correct(
+      rule.cornerstone else panic("it's an exception"),
+      rule.outcome,
+      rule.conditions,
+    )
+  }
+
+  rules.approve(dog(), "mammal")
+  expect Rules.from_json(old_file) == rules
+  expect rules.all() == grown_rules().all()
+}
 
 test "a corrected case is approved even if the file doesn't list it" {
   edited = old_file.replace(`{"case":` + saved_crow + `,"outcome":"bird"},`, "")

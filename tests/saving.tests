@@ -1,6 +1,6 @@
 import json
 import ripple { Case, Condition, Inconsistent, Refusal, Rules }
-import ./animals { bat, crow, dog, first_rules, grown_rules, has_skin }
+import ./animals { bat, crow, dog, emu, first_rules, grown_rules, has_skin }
 
 const saved_dog = `{"skin":"fur","flies":false,"kg":20}`
 const saved_crow = `{"skin":"feathers","flies":true,"kg":0.5}`
@@ -24,6 +24,14 @@ fn saved_first_rules() -> Text {
 test "the saved form stays the same" {
   expect first_rules().to_json() == saved_first_rules()
   expect Rules.from_json(saved_first_rules()) == first_rules()
+}
+
+test "approvals are saved oldest first, whichever rule they end at" {
+  var rules = first_rules()
+  rules.approve(emu(), "mammal")
+  saved = Rules.from_json(rules.to_json()).to_json()
+  expect json.parse(saved).at("approvals").items().map(each => each.at("case").decode<Case>())
+    == [dog(), crow(), emu()]
 }
 
 test "loaded rules still protect their approved cases" {
