@@ -40,6 +40,8 @@ pub type Refusal =
   | not_met(Condition)
   // This approved case meets all of the conditions too, and would lose its outcome.
   | disturbs(Approval)
+  // No identical case is approved, so there's nothing to take back.
+  | not_approved
   // No rule has this id.
   | no_such_rule(Int)
 
@@ -53,6 +55,7 @@ pub Refusal is Shown {
       :not_met(condition) => "{condition} isn't true of the case"
       :disturbs(approval) =>
         "that would disturb {approval.case}, approved as {label(approval.outcome)}"
+      :not_approved => "the case isn't approved"
       :no_such_rule(id) => "there's no rule {id}"
     }
   }
@@ -72,15 +75,15 @@ pub type Rules { tree: Tree, approved: Ledger }
     }
   }
   // The approved cases only grow at the end, so they're listed oldest first.
-  claim every pub method {
+  claim every pub method except [take_back] {
     (old self).approved_cases().size <= @approved_cases().size
       and identical(
         @approved_cases()[..(old self).approved_cases().size],
         (old self).approved_cases(),
       )
   }
-  // No call takes an approval away.
-  claim every pub method {
+  // No other call takes an approval away.
+  claim every pub method except [take_back] {
     every case: Case {
       every outcome: Text {
         if (old self).is_approved(case, outcome) { @is_approved(case, outcome) }
@@ -117,10 +120,10 @@ pub spec fn Rules.is_correctable(self, case: Case, outcome: Str) -> Bool {
   @judge(case) != outcome and not @is_approved(case, @judge(case))
 }
 
-// Whether there's no feature to name: the case has none, and it ends at the default rule, where no
-// case is approved yet.
+// Whether there's no feature to name: the case has none, and it ends at a rule where no case is
+// approved.
 pub spec fn Rules.has_nothing_to_offer(self, case: Case) -> Bool {
-  case.features.is_empty() and @spot(case) == 0 and @approved_near(case).is_empty()
+  case.features.is_empty() and @approved_near(case).is_empty()
 }
 
 // Whether this is the right reason why a case can't be corrected to this outcome.
@@ -218,6 +221,27 @@ pub fn Rules.approve(edit self, case: Case, outcome: Str) fails Refusal {
 
   if @approved.at_rule[spot].has(case) { fail :conflict(Approval { case, outcome: given }) }
   fail :misjudged(given)
+}
+
+// Takes back a case's approval, so that it can be corrected, or approved again as the newest. No
+// rule changes.
+pub fn Rules.take_back(edit self, case: Case) fails Refusal {
+  claim succeeds == (old self).approved_cases().has(case)
+  claim if fails refusal { refusal is :not_approved and identical(self, old self) }
+  claim identical(@tree, old @tree)
+  claim identical(@approved_cases(), (old self).approved_cases().filter(other => other != case))
+
+  // Every other case keeps its approval and its outcome.
+  claim every other: Case {
+    every outcome: Text {
+      @is_approved(other, outcome) == ((old self).is_approved(other, outcome) and other != case)
+    }
+  }
+
+  proof approved_at_its_spot(self, case)
+  spot = @tree.last_rule(case)
+  position = @approved.at_rule[spot].find(case) else fail :not_approved
+  @approved.remove(spot, position)
 }
 
 // Returns the features that separate a misjudged case from the approved cases at the rule where its

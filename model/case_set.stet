@@ -25,14 +25,25 @@ pub fn CaseSet.new() -> CaseSet {
 pub fn CaseSet.has(self, case: Case) -> Bool {
   claim result == @cases.has(case)
 
+  @find(case) is not none
+}
+
+// Returns the position of an identical case.
+pub fn CaseSet.find(self, case: Case) -> Size? {
+  claim if result is some(at) {
+    at < @cases.size and @cases[at] == case
+  } else {
+    not @cases.has(case)
+  }
+
   prove every other in @cases {
     if other == case { fingerprint_of(other) == fingerprint_of(case) }
   } by {
     identical_cases_have_one_fingerprint(other, case)
   }
 
-  similar = @positions.get(fingerprint(case)) else return false
-  similar.any(position => @cases[position] == case)
+  similar = @positions.get(fingerprint(case)) else return none
+  try similar.first_where(position => @cases[position] == case)
 }
 
 // Adds a case at the end, unless an identical one is already there. Returns whether it did.
@@ -59,6 +70,22 @@ pub fn CaseSet.add(edit self, case: Case) -> ignorable Bool {
   similar.push(@cases.size)
   @cases.push(case)
   true
+}
+
+// Removes a case. The later ones move up, which takes a pass over the index but hashes no other.
+pub fn CaseSet.remove(edit self, at: Size) {
+  require at < @cases.size
+  claim identical(@cases, (old @cases).without(at))
+
+  removed = fingerprint(@cases.remove(at))
+  for _, edit similar in @positions {
+    if similar.find(at) is some(place) { similar.remove(place) }
+    for edit position in similar {
+      if position > at { position -= 1 }
+    }
+  }
+
+  if @positions.get(removed) is some([]) { @positions.swap_remove(removed) }
 }
 
 // Adding up the features' hashes ignores their order.

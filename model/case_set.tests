@@ -17,3 +17,17 @@ test "different cases with the same fingerprint are both kept" {
   for case in [flag, number, number, flag] { set.add(case) }
   expect set.cases == [flag, number] and set.has(number)
 }
+
+test "removing a case leaves the set as if it had never been added" {
+  // The first two have the same fingerprint.
+  values: List<Value> = [:flag(true), :number(F64.from_bits(1)), :text("x"), :text("y")]
+  at = each(0..values.size)
+  var set = CaseSet(), others = CaseSet()
+  for position, value in values {
+    set.add(Case.of([("a", value)]))
+    if position != at { others.add(Case.of([("a", value)])) }
+  }
+
+  set.remove(at)
+  expect set == others
+}

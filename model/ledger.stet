@@ -62,6 +62,34 @@ pub fn Ledger.add(edit self, spot: RuleId, case: Case) {
   }
 }
 
+// Removes the case at this position among a rule's.
+pub fn Ledger.remove(edit self, spot: RuleId, position: Size) {
+  require spot < @at_rule.size and position < @at_rule[spot].cases.size
+  claim @at_rule.size == old @at_rule.size
+  claim any at, case in (old self).cases() {
+    identical(case, (old @at_rule)[spot].cases[position])
+      and identical(@cases(), (old self).cases().without(at))
+      and @spots == (old @spots).without(at)
+  }
+
+  at = @place_of(spot, position)
+  @at_rule[spot].remove(position)
+  @spots.remove(at)
+  @history = proof_only(@history.without(at))
+}
+
+// Returns where one of a rule's cases comes in the order of approval.
+fn Ledger.place_of(self, spot: RuleId, position: Size) -> Size {
+  var older = 0
+  for at, other in @spots {
+    if other != spot { continue }
+    if older == position { return at }
+    older += 1
+  }
+
+  panic("every case has a place")
+}
+
 // Returns a copy of every case, oldest first.
 pub fn Ledger.oldest_first(self) -> List<Case> {
   claim identical(result, @cases())

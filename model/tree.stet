@@ -11,7 +11,7 @@ pub data Rule {
   parent: RuleId?,
   conditions: List<Condition>,
   outcome: Text,
-  // The case that prompted this rule. Only rule 0 has none.
+  // The case that prompted this rule, which needn't still be approved. Only rule 0 has none.
   cornerstone: Case?,
 }
 

@@ -44,6 +44,11 @@ fn Model.approve(edit self, case: Case, outcome: Str) {
   @approvals.push_unique(Approval { case, outcome })
 }
 
+fn Model.take_back(edit self, case: Case) {
+  if not @approvals.any(approval => approval.case == case) { fail Refusal.not_approved }
+  @approvals.retain(approval => approval.case != case)
+}
+
 // Tries the exception on a copy, and judges every approved case again.
 fn Model.correct(edit self, case: Case, outcome: Str, conditions: [Condition]) {
   @check_conflict(case, outcome)
@@ -178,7 +183,7 @@ fn checked_offers(rules: Rules, model: Model, case: Case, outcome: Str) -> List<
   offers.map(offer => offer.condition)
 }
 
-fn take_step(edit rules: Rules, edit model: Model, edit rng: random.Rng) {
+fn teach(edit rules: Rules, edit model: Model, edit rng: random.Rng) {
   case = draw_case(edit rng)
   outcome = outcomes[rng.below(outcomes.size)]
   before = copy rules
@@ -197,13 +202,29 @@ fn take_step(edit rules: Rules, edit model: Model, edit rng: random.Rng) {
   expect if refusal is none { rules.judge(case) == outcome } else { rules == before }
 }
 
+// Usually returns an approved case, with its features in another order.
+fn draw_approved(model: Model, edit rng: random.Rng) -> Case {
+  approval =
+    model.approvals.get(rng.below(model.approvals.size + 1)) else return draw_case(edit rng)
+  Case.of(approval.case.features.map((name, value) => (name[..], value)).reversed())
+}
+
+fn take_back(edit rules: Rules, edit model: Model, edit rng: random.Rng) {
+  case = draw_approved(model, edit rng)
+  before = copy rules
+  refusal = refusal_of(() => rules.take_back(case))
+  expect refusal == refusal_of(() => model.take_back(case))
+  expect if refusal is none { rules.all() == before.all() } else { rules == before }
+}
+
 // Takes the same steps in the package and in the model, and returns how many rules they grew.
-fn compare_session(seed: u64, step_count: Size, reloads: Bool) -> Size {
+fn compare_session(seed: u64, step_count: Size, reloads: Bool, changes_mind: Bool = false) -> Size {
   var rng = random.new(seed)
   var rules = Rules("red")
   var model = Model { rules: [ModelRule { above: [], conditions: [], outcome: "red" }] }
   for _ in 0..step_count {
-    take_step(edit rules, edit model, edit rng)
+    teach(edit rules, edit model, edit rng)
+    if changes_mind and rng.below(6) == 0 { take_back(edit rules, edit model, edit rng) }
     if reloads { rules = Rules.from_json(rules.to_json()) }
     expect model.approvals.all(approval => rules.judge(approval.case) == approval.outcome)
     unseen = draw_case(edit rng)
@@ -226,8 +247,12 @@ test "a session of approvals and corrections agrees with the model" {
   expect compare_session(u64(each(0..40)), 150, reloads: false) > 5
 }
 
+test "so does one in which the expert changes their mind" {
+  expect compare_session(u64(each(0..40)), 150, reloads: false, changes_mind: true) > 5
+}
+
 // `==` ignores the order of a case's features, which the offers go by, so reading back equal rules
 // isn't enough.
 test "a session that's saved and loaded after each step agrees with the model" (seed: u64) {
-  _ = compare_session(seed, 25, reloads: true)
+  _ = compare_session(seed, 25, reloads: true, changes_mind: each(false, true))
 }

@@ -1,0 +1,33 @@
+// The lab results that the tests of taking back, amending and withdrawing start from.
+
+import ripple { Case, Condition, Rules, Test }
+
+pub fn lab(tsh: ripple.Number, treated: Bool) -> Case {
+  Case.of([("tsh", :number(tsh)), ("treated", :flag(treated))])
+}
+
+pub const a: Case = lab(2.0, false)
+pub const b: Case = lab(4.2, false)
+pub const c: Case = lab(6.0, false)
+pub const d: Case = lab(7.0, true)
+pub const e: Case = lab(4.3, true)
+pub const f: Case = lab(9.0, true)
+pub const g: Case = lab(5.0, false)
+
+pub fn tsh(test: Test) -> Condition { Condition("tsh", test) }
+pub fn is_treated() -> Condition { Condition("treated", :equals(:flag(true))) }
+
+// Rules 1 and 3 are under the default, 2 is under 1, and 4 is under 2.
+pub fn lab_rules() -> Rules {
+  var rules = Rules("normal")
+  rules.approve(a, "normal")
+  rules.approve(b, "normal")
+  _ = rules.correct(c, "high", [tsh(:above(4.5))])
+  _ = rules.correct(d, "raise dose", [is_treated()])
+  _ = rules.correct(e, "recheck", [tsh(:at_least(4.3))])
+  _ = rules.correct(f, "high", [tsh(:at_least(9.0))])
+  rules.approve(g, "high")
+  rules
+}
+
+pub fn reloaded(rules: Rules) -> Rules { Rules.from_json(rules.to_json()) }
