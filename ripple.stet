@@ -2,7 +2,7 @@
 
 pub module
 
-part saving, old_files
+part revising, saving, old_files
 
 // A release proves that no index is out of range.
 must only panic explicitly
@@ -12,7 +12,7 @@ import ./model/cases
 import ./model/ledger { Ledger }
 import ./model/offers { covers_differences, is_best_first, separating }
 import ./model/printing { label }
-import ./model/tree { Tree }
+import ./model/tree { Tree, amended, outcome_by }
 
 pub type Number = cases.Number
 pub type Value = cases.Value
@@ -42,6 +42,8 @@ pub type Refusal =
   | disturbs(Approval)
   // No identical case is approved, so there's nothing to take back.
   | not_approved
+  // Only an exception can be amended or withdrawn.
+  | default_rule
   // No rule has this id.
   | no_such_rule(Int)
 
@@ -56,6 +58,7 @@ pub Refusal is Shown {
       :disturbs(approval) =>
         "that would disturb {approval.case}, approved as {label(approval.outcome)}"
       :not_approved => "the case isn't approved"
+      :default_rule => "the default rule can't be amended or withdrawn"
       :no_such_rule(id) => "there's no rule {id}"
     }
   }

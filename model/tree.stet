@@ -49,6 +49,18 @@ pub spec fn reaches(rules: [Rule], case: Case, id: Int) -> Bool {
 
 pub spec fn Tree.end(self, case: Case) -> Int { end_among(@rules, @rules.size, case) }
 
+// The outcome that some rules give a case.
+pub spec fn outcome_by(rules: [Rule], case: Case) -> Text {
+  rule = rules.get(end_among(rules, rules.size, case)) else return ""
+  rule.outcome
+}
+
+// The same rules, with new conditions for one of them.
+pub spec fn amended(rules: [Rule], id: Int, conditions: [Condition]) -> [Rule] {
+  rule = rules.get(id) else return rules
+  rules.with_item_at(id, Rule { ..rule, conditions })
+}
+
 pub fn Tree.new(take default_outcome: Text) -> Tree {
   claim result.rules.size == 1 and result.rules[0].outcome == default_outcome
 
@@ -63,17 +75,61 @@ pub fn Tree.last_rule(self, case: Case) -> RuleId {
   claim result == @end(case)
   claim terminates
 
-  var at: RuleId = 0
-  while @exceptions[at].first_where(id => case.meets_all(@rules[id].conditions)) is some(next) {
-    invariant at < @rules.size and end_among(@rules, at + 1, case) == at
+  @last_rule_from(0, 1, case)
+}
+
+// Carries on with reasoning that has got to the rule `start`, and has tried every rule before
+// `untried`.
+fn Tree.last_rule_from(self, start: RuleId, untried: RuleId, case: Case) -> RuleId {
+  claim if 1 <= untried <= @rules.size and end_among(@rules, untried, case) == start {
+    result == @end(case)
+  }
+
+  require start < @rules.size
+  claim terminates
+
+  var at = start
+  while @exceptions[at].first_where(id => id >= untried and case.meets_all(@rules[id].conditions))
+      is some(next) {
     decreases @rules.size - at
 
-    proof stays_at(@rules, case, at, next)
     at = next
   }
 
-  proof stays_at(@rules, case, at, @rules.size)
   at
+}
+
+// Returns where each case ends in `revised`, given the `spots` where they end in this tree. The two
+// differ only in which cases the rule `id` takes, so a case is judged again only if it gains or
+// loses that rule, and only from there on.
+pub fn Tree.spots_after(
+  self,
+  revised: Tree,
+  id: RuleId,
+  cases: [Case],
+  spots: [RuleId],
+) -> List<RuleId> {
+  parent = @rules[id].parent else panic("only the default has no parent")
+  passed = @ancestors_among(id)
+  var result = List<RuleId>()
+  for at, case in cases {
+    is_moved = passed[spots[at]] == parent
+      and case.meets_all(@rules[id].conditions) != case.meets_all(revised.rules[id].conditions)
+    result.push(if is_moved { revised.last_rule_from(parent, id, case) } else { spots[at] })
+  }
+
+  result
+}
+
+// For each rule, returns the last one on the way to it that's among the first `count`. A case that
+// ends at the rule was there when the rule `count` had its turn.
+fn Tree.ancestors_among(self, count: Size) -> List<RuleId> {
+  var ancestors = List<RuleId>()
+  for id, rule in @rules {
+    ancestors.push(if id >= count and rule.parent is some(parent) { ancestors[parent] } else { id })
+  }
+
+  ancestors
 }
 
 // Adds an exception to the rule `parent`, after those that it already has.
@@ -97,6 +153,14 @@ pub fn Tree.attach(
   @exceptions.push([])
   @exceptions[parent].push(id)
   id
+}
+
+// Gives an exception new conditions.
+pub fn Tree.amend(edit self, id: RuleId, take conditions: List<Condition>) {
+  require 0 < id < @rules.size
+  claim identical(@rules, amended(old @rules, id, conditions))
+
+  @rules[id].conditions = conditions
 }
 
 // Whether a path starts at the default, and each rule in it is an exception to the one before.

@@ -1,6 +1,6 @@
 // The lab results that the tests of taking back, amending and withdrawing start from.
 
-import ripple { Case, Condition, Rules, Test }
+import ripple { Case, Change, Condition, Rules, Test }
 
 pub fn lab(tsh: ripple.Number, treated: Bool) -> Case {
   Case.of([("tsh", :number(tsh)), ("treated", :flag(treated))])
@@ -31,3 +31,7 @@ pub fn lab_rules() -> Rules {
 }
 
 pub fn reloaded(rules: Rules) -> Rules { Rules.from_json(rules.to_json()) }
+
+pub fn change(case: Case, approved_outcome: Str, new_outcome: Str) -> Change {
+  Change { case, approved_outcome, new_outcome }
+}

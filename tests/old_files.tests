@@ -2,12 +2,14 @@
 
 import ripple { Approval, Inconsistent, Refusal, Rules }
 import ./animals { bat, crow, dog, grown_rules }
+import ./labs { b, change, e, lab_rules, tsh }
 
 const saved_dog = `{"skin":"fur","flies":false,"kg":20}`
 const saved_crow = `{"skin":"feathers","flies":true,"kg":0.5}`
 
-// What `grown_rules` was saved as.
+// What `grown_rules` and `lab_rules` were saved as.
 const old_file: Str = embed "old_animals.json"
+const old_labs: Str = embed "old_labs.json"
 
 test "an old file's corrected cases count as oldest, and then its other approvals" {
   var rules = Rules("mammal")
@@ -22,6 +24,14 @@ test "an old file's corrected cases count as oldest, and then its other approval
   rules.approve(dog(), "mammal")
   expect Rules.from_json(old_file) == rules
   expect rules.all() == grown_rules().all()
+}
+
+test "the old lab results list the same cases, but E now counts as older than B" {
+  rules = Rules.from_json(old_labs)
+  expect rules.all() == lab_rules().all()
+  for id in 0..5 { expect rules.approved_at(id) == lab_rules().approved_at(id) }
+  expect rules.preview_amendment(1, [tsh(:above(4.0))])
+    == [change(e, "recheck", "raise dose"), change(b, "normal", "high")]
 }
 
 test "a corrected case is approved even if the file doesn't list it" {

@@ -1,0 +1,79 @@
+// Changes a rule that's already there, if the expert consents to what that does to approved cases.
+
+part of ripple
+
+// An approved case whose outcome would change.
+pub data Change { case: Case, approved_outcome: Text, new_outcome: Text }
+
+// Returns what to list in order to accept this change.
+pub fn Change.consent(self) -> Approval { Approval { case: @case, outcome: @new_outcome } }
+
+// The changes to approved outcomes if these took the place of the rules, oldest approval first.
+pub spec fn Rules.changes_under(self, rules: [Rule]) -> [Change] {
+  changes_between(@tree.rules, rules, @approved_cases())
+}
+
+pub spec fn changes_between(before: [Rule], after: [Rule], cases: [Case]) -> [Change] {
+  case = cases.last() else return []
+  earlier = changes_between(before, after, cases[..cases.size - 1])
+  approved_outcome = outcome_by(before, case)
+  new_outcome = outcome_by(after, case)
+  if new_outcome == approved_outcome { return earlier }
+  earlier + [Change { case, approved_outcome, new_outcome }]
+}
+
+// Why this id isn't that of an exception which can be changed.
+pub spec fn Rules.id_refusal(self, id: Int) -> Refusal? {
+  if not (0 <= id < @tree.rules.size) { return :no_such_rule(id) }
+  if id == 0 { :default_rule } else { none }
+}
+
+pub spec fn Rules.amendment_refusal(self, id: Int, conditions: [Condition]) -> Refusal? {
+  @id_refusal(id) else if conditions.is_empty() { :no_conditions } else { none }
+}
+
+// Lists the approved cases whose outcome `amend` would change, oldest approval first.
+pub fn Rules.preview_amendment(self, id: Int, conditions: [Condition]) -> List<Change>
+    fails Refusal {
+  claim succeeds == (@amendment_refusal(id, conditions) is none)
+  claim if fails refusal { identical(@amendment_refusal(id, conditions), refusal) }
+  claim if succeeds {
+    identical(result, @changes_under(amended(@all(), id, conditions)))
+  }
+
+  @amendment(id, conditions).changes
+}
+
+// What an amendment or a withdrawal would do. `spots` has the rule where each of the approved
+// `cases` would end.
+data Revision { tree: Tree, cases: List<Case>, spots: List<RuleId>, changes: List<Change> }
+
+fn Rules.amendment(self, id: Int, conditions: [Condition]) -> Revision fails Refusal {
+  exception = @changeable(id)
+  if conditions.is_empty() { fail :no_conditions }
+  var revised = copy @tree
+  revised.amend(exception, conditions)
+  @revision(revised, exception)
+}
+
+fn Rules.changeable(self, id: Int) -> RuleId fails Refusal {
+  if id == 0 { fail :default_rule }
+  if id < 0 or id >= @tree.rules.size { fail :no_such_rule(id) }
+  id
+}
+
+// `revised` differs from the tree in which cases the rule `id` takes.
+fn Rules.revision(self, take revised: Tree, id: RuleId) -> Revision {
+  cases = @approved.oldest_first()
+  spots = @tree.spots_after(revised, id, cases, @approved.spots)
+  var changes = List<Change>()
+  for at, case in cases {
+    approved_outcome = @tree.rules[@approved.spots[at]].outcome
+    new_outcome = revised.rules[spots[at]].outcome
+    if new_outcome != approved_outcome {
+      changes.push(Change { case, approved_outcome, new_outcome })
+    }
+  }
+
+  Revision { tree: revised, cases, spots, changes }
+}
