@@ -32,6 +32,28 @@ pub spec fn Rules.amendment_refusal(self, id: Int, conditions: [Condition]) -> R
   @id_refusal(id) else if conditions.is_empty() { :no_conditions } else { none }
 }
 
+// Why this isn't consent to exactly these changes.
+pub spec fn consent_refusal(changes: [Change], consent: [Approval]) -> Refusal? {
+  if changes.first_where(each => not approves(consent, each.case, each.new_outcome)) is some(each) {
+    return :disturbs(Approval { case: each.case, outcome: each.approved_outcome })
+  }
+
+  :not_a_change(try consent.first_where(listed => not is_among(listed, changes)))
+}
+
+pub spec fn is_among(listed: Approval, changes: [Change]) -> Bool {
+  any each in changes {
+    each.case == listed.case and each.new_outcome == listed.outcome
+  }
+}
+
+// Whether each case that was approved `before` still is, with its outcome or one that was accepted.
+pub spec fn Rules.keeps_approvals(self, before: Rules, consent: [Approval]) -> Bool {
+  identical(@approved_cases(), before.approved_cases()) and every case in @approved_cases() {
+    @judge(case) == before.judge(case) or approves(consent, case, @judge(case))
+  }
+}
+
 // Lists the approved cases whose outcome `amend` would change, oldest approval first.
 pub fn Rules.preview_amendment(self, id: Int, conditions: [Condition]) -> List<Change>
     fails Refusal {
@@ -42,6 +64,24 @@ pub fn Rules.preview_amendment(self, id: Int, conditions: [Condition]) -> List<C
   }
 
   @amendment(id, conditions).changes
+}
+
+// Gives an exception new conditions, if `consent` has exactly the changes that this makes to
+// approved outcomes, in any order. Those cases are then approved with their new outcomes.
+pub fn Rules.amend(edit self, id: Int, conditions: [Condition], consent: [Approval]) fails Refusal {
+  spec before = old self
+  spec rules = amended(before.all(), id, conditions)
+  spec reason = before.amendment_refusal(id, conditions)
+    else consent_refusal(before.changes_under(rules), consent)
+
+  claim succeeds == (reason is none)
+  claim if fails refusal { identical(reason, refusal) and identical(self, before) }
+  claim if succeeds { identical(@all(), rules) }
+  claim @keeps_approvals(before, consent)
+
+  revision = @amendment(id, conditions)
+  check_consent(revision.changes, consent)
+  self = revision.carry_out()
 }
 
 // What an amendment or a withdrawal would do. `spots` has the rule where each of the approved
@@ -76,4 +116,34 @@ fn Rules.revision(self, take revised: Tree, id: RuleId) -> Revision {
   }
 
   Revision { tree: revised, cases, spots, changes }
+}
+
+fn Revision.carry_out(take self) -> Rules {
+  approved = Ledger.of(@tree.rules.size, take @cases, @spots)
+  Rules { tree: take @tree, approved }
+}
+
+// Fails unless `consent` has each of the changes, and nothing else.
+fn check_consent(changes: [Change], consent: [Approval]) fails Refusal {
+  proved require changes.all_distinct(change => change.case)
+  claim succeeds == (consent_refusal(changes, consent) is none)
+  claim if fails refusal { identical(consent_refusal(changes, consent), refusal) }
+
+  var changed = CaseSet()
+  for change in changes { changed.add(change.case) }
+
+  var is_accepted = List.filled(changes.size, false), first_extra: Approval? = none
+  for listed in consent {
+    if changed.find(listed.case) is some(at) and changes[at].new_outcome == listed.outcome {
+      is_accepted[at] = true
+    } else if first_extra is none {
+      first_extra = listed
+    }
+  }
+
+  if is_accepted.find(false) is some(at) {
+    fail :disturbs(Approval { case: changes[at].case, outcome: changes[at].approved_outcome })
+  }
+
+  if first_extra is some(listed) { fail :not_a_change(listed) }
 }

@@ -8,6 +8,7 @@ part revising, saving, old_files
 must only panic explicitly
 
 import json { Json }
+import ./model/case_set { CaseSet }
 import ./model/cases
 import ./model/ledger { Ledger }
 import ./model/offers { covers_differences, is_best_first, separating }
@@ -27,6 +28,11 @@ pub type Offer = offers.Offer
 // A case that the expert has approved, and the outcome that it has to keep.
 pub data Approval { case: Case, outcome: Text }
 
+// Whether a list has this case, or an identical one, with this outcome.
+pub spec fn approves(approvals: [Approval], case: Case, outcome: Str) -> Bool {
+  any each in approvals { each.case == case and each.outcome == outcome }
+}
+
 pub type Refusal =
   // An identical case was approved with another outcome.
   | conflict(Approval)
@@ -38,8 +44,10 @@ pub type Refusal =
   | no_conditions
   // This condition isn't true of the case that's being corrected.
   | not_met(Condition)
-  // This approved case meets all of the conditions too, and would lose its outcome.
+  // This approved case would lose its outcome, in a way that the expert hasn't consented to.
   | disturbs(Approval)
+  // The expert consented to this case getting this outcome, which isn't among the changes.
+  | not_a_change(Approval)
   // No identical case is approved, so there's nothing to take back.
   | not_approved
   // Only an exception can be amended or withdrawn.
@@ -57,6 +65,7 @@ pub Refusal is Shown {
       :not_met(condition) => "{condition} isn't true of the case"
       :disturbs(approval) =>
         "that would disturb {approval.case}, approved as {label(approval.outcome)}"
+      :not_a_change(listed) => "that wouldn't change {listed.case} to {label(listed.outcome)}"
       :not_approved => "the case isn't approved"
       :default_rule => "the default rule can't be amended or withdrawn"
       :no_such_rule(id) => "there's no rule {id}"
@@ -85,8 +94,8 @@ pub type Rules { tree: Tree, approved: Ledger }
         (old self).approved_cases(),
       )
   }
-  // No other call takes an approval away.
-  claim every pub method except [take_back] {
+  // No other call takes an approval away, and none changes its outcome without consent.
+  claim every pub method except [take_back, amend] {
     every case: Case {
       every outcome: Text {
         if (old self).is_approved(case, outcome) { @is_approved(case, outcome) }

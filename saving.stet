@@ -61,10 +61,6 @@ spec fn lists(exceptions: [Exception], rules: [Rule]) -> Bool {
   }
 }
 
-spec fn approves(approvals: [Approval], case: Case, outcome: Str) -> Bool {
-  any each in approvals { each.case == case and each.outcome == outcome }
-}
-
 fn Rules.decisions(self) -> Saved {
   claim result.describes(self) and result.corrections is none
 

@@ -39,6 +39,19 @@ pub fn Ledger.new(rule_count: Size) -> Ledger {
   Ledger { at_rule: List.filled(rule_count, CaseSet()), spots: [], history: proof_only([]) }
 }
 
+// Puts each of these cases, oldest first, at its spot.
+pub fn Ledger.of(rule_count: Size, take cases: List<Case>, spots: [RuleId]) -> Ledger {
+  proved require cases.size == spots.size and every spot in spots { spot < rule_count }
+  proved require every at, case in cases { not cases[..at].has(case) }
+  claim result.at_rule.size == rule_count
+  claim identical(result.cases(), old cases) and result.spots == spots
+
+  var ledger = Ledger(rule_count)
+  for at, case in take cases { ledger.add(spots[at], case) }
+
+  ledger
+}
+
 pub fn Ledger.add_rule(edit self) {
   claim @at_rule.size == old @at_rule.size + 1 and @at_rule[@at_rule.size - 1].cases.is_empty()
   claim identical(@cases(), (old self).cases()) and @spots == old @spots

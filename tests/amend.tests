@@ -1,5 +1,5 @@
-import ripple { Refusal }
-import ./labs { b, c, change, e, g, lab_rules, tsh }
+import ripple { Case, Refusal, Rule }
+import ./labs { a, approval, b, c, change, d, e, f, g, is_treated, lab, lab_rules, reloaded, tsh }
 
 test "a preview lists the approved cases whose outcome would change, oldest first" {
   rules = lab_rules()
@@ -10,14 +10,89 @@ test "a preview lists the approved cases whose outcome would change, oldest firs
   expect rules.preview_amendment(1, [tsh(:above(4.5))]) == []
 }
 
-test "a preview is refused for its id, and then for having no conditions" {
-  rules = lab_rules()
-  expect rules.preview_amendment(0, [tsh(:present)]) fails :default_rule
-  expect rules.preview_amendment(0, []) fails :default_rule
-  id = each(-1, 5, 9)
-  expect rules.preview_amendment(id, []) fails Refusal.no_such_rule(id)
-  expect rules.preview_amendment(1, []) fails :no_conditions
+test "an amendment is accepted only with consent to exactly its changes" {
+  var rules = lab_rules()
+  lower = [tsh(:above(4.0))]
+  consent = rules.preview_amendment(1, lower).map(each => each.consent())
+  expect rules.amend(1, lower, []) fails Refusal.disturbs(approval(b, "normal"))
+  expect rules.amend(1, lower, [approval(b, "high"), approval(e, "high")]) fails Refusal.disturbs(
+    approval(e, "recheck")
+  )
+  expect rules.amend(1, lower, consent + [approval(a, "high")]) fails Refusal.not_a_change(
+    approval(a, "high")
+  )
+  expect rules == lab_rules()
+
+  rules.amend(1, lower, consent)
+  expect rules.all()[1] == Rule { ..lab_rules().all()[1], conditions: lower }
+  expect rules.approved_at(1) == [b, c, g] and rules.approved_at(2) == [d, e]
+  expect rules.approved_at(3).is_empty()
+  expect rules.approve(b, "normal") fails Refusal.conflict(approval(b, "high"))
 }
+
+test "a case keeps its place when it moves, and a rule keeps the case that prompted it" {
+  var rules = lab_rules()
+  rules.amend(1, [tsh(:above(6.5))], [g, c, g].map(case => approval(case, "recheck")))
+  if each(false, true) { rules = reloaded(rules) }
+  expect rules.approved_at(3) == [c, e, g] and rules.approved_at(1).is_empty()
+  expect rules.all()[1].cornerstone == c
+
+  // Corrections protect the cases where they are now.
+  expect rules.correct(lab(5.5, false), "odd", [tsh(:above(4.9))]) fails Refusal.disturbs(
+    approval(c, "recheck")
+  )
+  expect rules.correct(lab(7.0, false), "odd", [tsh(:above(4.9))]) == 5
+}
+
+test "a case that moves but keeps its outcome needs no consent, and can't be listed" {
+  var rules = lab_rules()
+  rules.take_back(d)
+  expect rules.amend(2, [tsh(:below(0.0))], [approval(f, "high")]) fails Refusal.not_a_change(
+    approval(f, "high")
+  )
+  rules.amend(2, [tsh(:below(0.0))], [])
+  expect rules.approved_at(1) == [c, f, g]
+}
+
+test "of several listed changes that wouldn't be made, the first is shown" {
+  var rules = lab_rules()
+  extra = each(approval(b, "low"), approval(b, "normal"), approval(lab(4.1, false), "high"))
+  consent = [extra, approval(e, "raise dose"), approval(a, "high"), approval(b, "high")]
+  expect rules.amend(1, [tsh(:above(4.0))], consent) fails Refusal.not_a_change(extra)
+}
+
+test "consent can name an identical case, and the approved one is kept as it was" {
+  var rules = lab_rules()
+  same = Case.of([("treated", :flag(false)), ("tsh", :number(4.2))])
+  rules.amend(3, [tsh(:above(4.0))], [approval(same, "recheck")])
+  expect "{rules.approved_at(3)[0]}" == "{b}"
+}
+
+test "an amended rule keeps its place, so it takes no case from an older one beside it" {
+  var rules = lab_rules()
+  rules.amend(3, [is_treated()], [])
+  expect rules.explain(d) == [0, 1, 2] and rules.explain(lab(1.0, true)) == [0, 3]
+}
+
+test "an amendment or its preview is refused for its id, and then for having no conditions" {
+  var rules = lab_rules()
+  (id, refusal) = each(
+    (0, Refusal.default_rule),
+    (-1, Refusal.no_such_rule(-1)),
+    (5, Refusal.no_such_rule(5)),
+    (9, Refusal.no_such_rule(9)),
+  )
+  expect rules.preview_amendment(id, [tsh(:present)]) fails refusal
+  expect rules.preview_amendment(id, []) fails refusal
+  expect rules.amend(id, [tsh(:present)], []) fails refusal
+  expect rules.amend(id, [], []) fails refusal
+  expect rules.preview_amendment(1, []) fails :no_conditions
+  expect rules.amend(1, [], [approval(a, "high")]) fails :no_conditions
+  expect rules == lab_rules()
+}
+
+expect "{Refusal.not_a_change(approval(a, "high"))}"
+  == "that wouldn't change (tsh = 2, treated = false) to high"
 
 expect "{Refusal.default_rule}" == "the default rule can't be amended or withdrawn"
 expect "{Refusal.no_such_rule(9)}" == "there's no rule 9"

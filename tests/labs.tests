@@ -1,6 +1,6 @@
 // The lab results that the tests of taking back, amending and withdrawing start from.
 
-import ripple { Case, Change, Condition, Rules, Test }
+import ripple { Approval, Case, Change, Condition, Rules, Test }
 
 pub fn lab(tsh: ripple.Number, treated: Bool) -> Case {
   Case.of([("tsh", :number(tsh)), ("treated", :flag(treated))])
@@ -35,3 +35,5 @@ pub fn reloaded(rules: Rules) -> Rules { Rules.from_json(rules.to_json()) }
 pub fn change(case: Case, approved_outcome: Str, new_outcome: Str) -> Change {
   Change { case, approved_outcome, new_outcome }
 }
+
+pub fn approval(case: Case, outcome: Str) -> Approval { Approval { case, outcome } }

@@ -25,6 +25,7 @@ fn printed_lines(text: Str) -> List<Text> {
     :misjudged(text),
     :not_met(Condition(text, :present)),
     :disturbs(approval),
+    :not_a_change(approval),
   ]
 
   var lines: List<Text> = [default_line, exception_line else panic("there are two rules")]
