@@ -24,6 +24,7 @@ spec fn made(corrections: [Correction], rules: [Rule]) -> Bool {
     identical(rules[at + 1].cornerstone, each.case)
       and rules[at + 1].outcome == each.outcome
       and identical(rules[at + 1].conditions, each.conditions)
+      and not rules[at + 1].is_withdrawn
   }
 }
 

@@ -25,7 +25,8 @@ pub spec fn changes_between(before: [Rule], after: [Rule], cases: [Case]) -> [Ch
 // Why this id isn't that of an exception which can be changed.
 pub spec fn Rules.id_refusal(self, id: Int) -> Refusal? {
   if not (0 <= id < @tree.rules.size) { return :no_such_rule(id) }
-  if id == 0 { :default_rule } else { none }
+  if id == 0 { return :default_rule }
+  if @tree.rules[id].is_withdrawn { :withdrawn(id) } else { none }
 }
 
 pub spec fn Rules.amendment_refusal(self, id: Int, conditions: [Condition]) -> Refusal? {
@@ -84,6 +85,32 @@ pub fn Rules.amend(edit self, id: Int, conditions: [Condition], consent: [Approv
   self = revision.carry_out()
 }
 
+// Lists the approved cases whose outcome `withdraw` would change, oldest approval first.
+pub fn Rules.preview_withdrawal(self, id: Int) -> List<Change> fails Refusal {
+  claim succeeds == (@id_refusal(id) is none)
+  claim if fails refusal { identical(@id_refusal(id), refusal) }
+  claim if succeeds { identical(result, @changes_under(withdrawn(@all(), id))) }
+
+  @withdrawal(id).changes
+}
+
+// Stops an exception and all beneath it from applying, for good. It takes `consent` as `amend`
+// does.
+pub fn Rules.withdraw(edit self, id: Int, consent: [Approval]) fails Refusal {
+  spec before = old self
+  spec rules = withdrawn(before.all(), id)
+  spec reason = before.id_refusal(id) else consent_refusal(before.changes_under(rules), consent)
+
+  claim succeeds == (reason is none)
+  claim if fails refusal { identical(reason, refusal) and identical(self, before) }
+  claim if succeeds { identical(@all(), rules) }
+  claim @keeps_approvals(before, consent)
+
+  revision = @withdrawal(id)
+  check_consent(revision.changes, consent)
+  self = revision.carry_out()
+}
+
 // What an amendment or a withdrawal would do. `spots` has the rule where each of the approved
 // `cases` would end.
 data Revision { tree: Tree, cases: List<Case>, spots: List<RuleId>, changes: List<Change> }
@@ -96,9 +123,17 @@ fn Rules.amendment(self, id: Int, conditions: [Condition]) -> Revision fails Ref
   @revision(revised, exception)
 }
 
+fn Rules.withdrawal(self, id: Int) -> Revision fails Refusal {
+  exception = @changeable(id)
+  var revised = copy @tree
+  revised.withdraw(exception)
+  @revision(revised, exception)
+}
+
 fn Rules.changeable(self, id: Int) -> RuleId fails Refusal {
   if id == 0 { fail :default_rule }
   if id < 0 or id >= @tree.rules.size { fail :no_such_rule(id) }
+  if @tree.rules[id].is_withdrawn { fail :withdrawn(id) }
   id
 }
 

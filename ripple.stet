@@ -13,7 +13,7 @@ import ./model/cases
 import ./model/ledger { Ledger }
 import ./model/offers { covers_differences, is_best_first, separating }
 import ./model/printing { label }
-import ./model/tree { Tree, amended, outcome_by }
+import ./model/tree { Tree, amended, outcome_by, withdrawn }
 
 pub type Number = cases.Number
 pub type Value = cases.Value
@@ -52,6 +52,8 @@ pub type Refusal =
   | not_approved
   // Only an exception can be amended or withdrawn.
   | default_rule
+  // The rule with this id has been withdrawn, which is for good.
+  | withdrawn(RuleId)
   // No rule has this id.
   | no_such_rule(Int)
 
@@ -68,6 +70,7 @@ pub Refusal is Shown {
       :not_a_change(listed) => "that wouldn't change {listed.case} to {label(listed.outcome)}"
       :not_approved => "the case isn't approved"
       :default_rule => "the default rule can't be amended or withdrawn"
+      :withdrawn(id) => "rule {id} has been withdrawn"
       :no_such_rule(id) => "there's no rule {id}"
     }
   }
@@ -86,6 +89,16 @@ pub type Rules { tree: Tree, approved: Ledger }
         and rule.outcome != @tree.rules[parent].outcome
     }
   }
+  // An id always means the same rule, and a withdrawal is for good.
+  claim every pub method {
+    every id, rule in old @tree.rules {
+      id < @tree.rules.size
+        and @tree.rules[id].parent == rule.parent
+        and @tree.rules[id].outcome == rule.outcome
+        and identical(@tree.rules[id].cornerstone, rule.cornerstone)
+        and (@tree.rules[id].is_withdrawn or not rule.is_withdrawn)
+    }
+  }
   // The approved cases only grow at the end, so they're listed oldest first.
   claim every pub method except [take_back] {
     (old self).approved_cases().size <= @approved_cases().size
@@ -95,7 +108,7 @@ pub type Rules { tree: Tree, approved: Ledger }
       )
   }
   // No other call takes an approval away, and none changes its outcome without consent.
-  claim every pub method except [take_back, amend] {
+  claim every pub method except [take_back, amend, withdraw] {
     every case: Case {
       every outcome: Text {
         if (old self).is_approved(case, outcome) { @is_approved(case, outcome) }
@@ -198,6 +211,7 @@ pub fn Rules.judge(self, case: Case) -> Str { @tree.rules[@tree.last_rule(case)]
 pub fn Rules.explain(self, case: Case) -> List<RuleId> {
   claim @tree.is_path(result) and result.last() == @spot(case)
   claim every id in result { case.meets_all(@all()[id].conditions) }
+  claim every id in result { not @all()[id].is_withdrawn }
 
   @tree.path_to(@tree.last_rule(case))
 }
@@ -341,6 +355,7 @@ pub fn Rules.correct(edit self, case: Case, outcome: Str, conditions: [Condition
       and identical(rule.conditions, conditions)
       and rule.outcome == outcome
       and identical(rule.cornerstone, case)
+      and not rule.is_withdrawn
   }
 
   // It takes the cases that ended there and meet its conditions, and changes no other.
@@ -385,7 +400,7 @@ fn Rules.spot_to_correct(self, case: Case, outcome: Str) -> RuleId fails Refusal
   spot
 }
 
-// Returns every rule. A rule's id is its position.
+// Returns every rule, including those that are withdrawn. A rule's id is its position.
 pub fn Rules.all(self) -> [Rule] { @tree.rules }
 
 // Returns the approved cases whose reasoning ends at a rule, oldest first.
@@ -403,7 +418,7 @@ pub fn Rules.approved_at(self, id: RuleId) -> [Case] {
   @approved.at_rule[id].cases
 }
 
-// Prints as an outline, with a line for each rule.
+// Prints as an outline, with a line for each rule that isn't withdrawn.
 pub Rules is Shown {
   fn text(self) -> Text { @tree.outline() }
 }

@@ -16,7 +16,13 @@ data Saved {
 Saved is Json { is_saved = true }
 
 // `case` is the one that prompted it.
-data Exception { parent: RuleId, case: Case, outcome: Text, conditions: List<Condition> }
+data Exception {
+  parent: RuleId,
+  case: Case,
+  outcome: Text,
+  conditions: List<Condition>,
+  is_withdrawn: Bool = false,
+}
 
 // A saved decision about this case can't be made again, given the ones before it.
 pub data Inconsistent { case: Case, refusal: Refusal }
@@ -58,6 +64,7 @@ spec fn lists(exceptions: [Exception], rules: [Rule]) -> Bool {
       and identical(rules[at + 1].cornerstone, each.case)
       and rules[at + 1].outcome == each.outcome
       and identical(rules[at + 1].conditions, each.conditions)
+      and rules[at + 1].is_withdrawn == each.is_withdrawn
   }
 }
 
@@ -74,6 +81,7 @@ fn Rules.decisions(self) -> Saved {
     case: rule.cornerstone else panic("only the default has no case"),
     outcome: rule.outcome,
     conditions: rule.conditions,
+    is_withdrawn: rule.is_withdrawn,
   })
 
   Saved { default_outcome: @all()[0].outcome, exceptions, corrections: none, approvals }
@@ -107,7 +115,7 @@ fn restore(default_outcome: Str, exceptions: [Exception]) -> Rules fails Inconsi
       fail Inconsistent { case: each.case, refusal }
     }
 
-    _ = restored.attach(each.parent, each.conditions, each.outcome, each.case)
+    _ = restored.attach(each.parent, each.conditions, each.outcome, each.case, each.is_withdrawn)
   }
 
   approved = Ledger(restored.rules.size)
@@ -117,6 +125,7 @@ fn restore(default_outcome: Str, exceptions: [Exception]) -> Rules fails Inconsi
 // Returns why no call could have added this exception to the rules before it.
 fn Exception.refusal(self, earlier: [Rule]) -> Refusal? {
   parent = earlier.get(@parent) else return :no_such_rule(@parent)
+  if parent.is_withdrawn and not @is_withdrawn { return :withdrawn(@parent) }
   if @outcome == parent.outcome { return :already_right }
   if @conditions.is_empty() { :no_conditions } else { none }
 }

@@ -13,7 +13,11 @@ pub data Rule {
   outcome: Text,
   // The case that prompted this rule, which needn't still be approved. Only rule 0 has none.
   cornerstone: Case?,
+  // A withdrawn rule applies to no case, and every rule beneath it is withdrawn too.
+  is_withdrawn: Bool = false,
 }
+
+fn Rule.applies_to(self, case: Case) -> Bool { not @is_withdrawn and case.meets_all(@conditions) }
 
 // `exceptions[id]` lists the rules whose parent is `id`, oldest first. Both lists are flat, so a
 // tree of any depth can be walked, copied and saved without recursion.
@@ -21,7 +25,7 @@ pub type Tree { pub readonly rules: List<Rule>, pub readonly exceptions: List<Li
   claim @rules.size >= 1 and @exceptions.size == @rules.size
   claim every id, rule in @rules { (rule.parent is none) == (id == 0) }
   claim every id, rule in @rules { (rule.cornerstone is none) == (id == 0) }
-  claim @rules[0].conditions.is_empty()
+  claim @rules[0].conditions.is_empty() and not @rules[0].is_withdrawn
   claim every id, rule in @rules {
     if rule.parent is some(parent) { parent < id and @exceptions[parent].has(id) }
   }
@@ -29,17 +33,21 @@ pub type Tree { pub readonly rules: List<Rule>, pub readonly exceptions: List<Li
     every id in ids { id < @rules.size and @rules[id].parent == parent }
   }
   claim every ids in @exceptions { ids.is_sorted() }
+  claim every rule in @rules {
+    if rule.parent is some(parent) and @rules[parent].is_withdrawn { rule.is_withdrawn }
+  }
 
 // Where the reasoning about a case ends if there are only the first `count` rules. A rule takes
-// over a case if it's an exception to the one that had the case so far, and its conditions are met.
+// over a case if it's an exception to the one that had the case so far, and it applies.
 pub spec fn end_among(rules: [Rule], count: Int, case: Case) -> Int {
   claim result >= 0 and (result == 0 or result < min(count, rules.size))
+  claim result == 0 or not rules[result].is_withdrawn
   decreases max(count, 0)
 
   if count <= 1 { return 0 }
   so_far = end_among(rules, count - 1, case)
   newest = rules.get(count - 1) else return so_far
-  if newest.parent == so_far and case.meets_all(newest.conditions) { count - 1 } else { so_far }
+  if newest.parent == so_far and newest.applies_to(case) { count - 1 } else { so_far }
 }
 
 // Whether the reasoning about a case passes through a rule, or ends there.
@@ -59,6 +67,22 @@ pub spec fn outcome_by(rules: [Rule], case: Case) -> Text {
 pub spec fn amended(rules: [Rule], id: Int, conditions: [Condition]) -> [Rule] {
   rule = rules.get(id) else return rules
   rules.with_item_at(id, Rule { ..rule, conditions })
+}
+
+// The same rules, with one of them and all beneath it withdrawn.
+pub spec fn withdrawn(rules: [Rule], id: Int) -> [Rule] {
+  range_list(0, rules.size).map(at => Rule {
+    ..rules[at],
+    is_withdrawn: rules[at].is_withdrawn or is_within(rules, at, id),
+  })
+}
+
+// Whether a rule is `top`, or is beneath it.
+pub spec fn is_within(rules: [Rule], id: Int, top: Int) -> Bool {
+  decreases max(id, 0)
+
+  id == top
+    or (rules.get(id)?.parent is some(parent) and parent < id and is_within(rules, parent, top))
 }
 
 pub fn Tree.new(take default_outcome: Text) -> Tree {
@@ -89,7 +113,7 @@ fn Tree.last_rule_from(self, start: RuleId, untried: RuleId, case: Case) -> Rule
   claim terminates
 
   var at = start
-  while @exceptions[at].first_where(id => id >= untried and case.meets_all(@rules[id].conditions))
+  while @exceptions[at].first_where(id => id >= untried and @rules[id].applies_to(case))
       is some(next) {
     decreases @rules.size - at
 
@@ -114,7 +138,7 @@ pub fn Tree.spots_after(
   var result = List<RuleId>()
   for at, case in cases {
     is_moved = passed[spots[at]] == parent
-      and case.meets_all(@rules[id].conditions) != case.meets_all(revised.rules[id].conditions)
+      and @rules[id].applies_to(case) != revised.rules[id].applies_to(case)
     result.push(if is_moved { revised.last_rule_from(parent, id, case) } else { spots[at] })
   }
 
@@ -139,17 +163,21 @@ pub fn Tree.attach(
   take conditions: List<Condition>,
   take outcome: Text,
   take cornerstone: Case,
+  is_withdrawn: Bool = false,
 ) -> RuleId {
-  require parent < @rules.size
+  require parent < @rules.size and (is_withdrawn or not @rules[parent].is_withdrawn)
   claim result == old @rules.size
-  claim identical(@rules, old @rules + [Rule { parent, conditions, outcome, cornerstone }])
+  claim identical(
+    @rules,
+    old @rules + [Rule { parent, conditions, outcome, cornerstone, is_withdrawn }],
+  )
   claim every case: Case {
     was = (old self).end(case)
-    @end(case) == if was == parent and case.meets_all(conditions) { result } else { was }
+    @end(case) == if was == parent and @rules[result].applies_to(case) { result } else { was }
   }
 
   id = @rules.size
-  @rules.push(Rule { parent, conditions, outcome, cornerstone })
+  @rules.push(Rule { parent, conditions, outcome, cornerstone, is_withdrawn })
   @exceptions.push([])
   @exceptions[parent].push(id)
   id
@@ -161,6 +189,19 @@ pub fn Tree.amend(edit self, id: RuleId, take conditions: List<Condition>) {
   claim identical(@rules, amended(old @rules, id, conditions))
 
   @rules[id].conditions = conditions
+}
+
+// Withdraws an exception, and every rule beneath it.
+pub fn Tree.withdraw(edit self, id: RuleId) {
+  require 0 < id < @rules.size
+  claim identical(@rules, withdrawn(old @rules, id))
+
+  @rules[id].is_withdrawn = true
+  for later in id + 1..@rules.size {
+    if @rules[later].parent is some(parent) and @rules[parent].is_withdrawn {
+      @rules[later].is_withdrawn = true
+    }
+  }
 }
 
 // Whether a path starts at the default, and each rule in it is an exception to the one before.
@@ -217,16 +258,19 @@ pub fn Tree.path_to(self, id: RuleId) -> List<RuleId> {
 pub Rule is Shown {
   fn text(self) -> Text {
     if @parent is none { return "by default {label(@outcome)}" }
-    "if {@conditions.map(condition => "{condition}").join(" and ")} then {label(@outcome)}"
+    start = if @is_withdrawn { "withdrawn: if" } else { "if" }
+    "{start} {@conditions.map(condition => "{condition}").join(" and ")} then {label(@outcome)}"
   }
 }
 
 // Returns a line for each rule, with its exceptions indented below it in the order they're tried.
+// Withdrawn rules are left out.
 pub fn Tree.outline(self) -> Text {
   var lines = List<Text>(), pending: List<(RuleId, Size)> = [(0, 0)]
   while pending.pop() is some((id, depth)) {
     invariant every each in pending { each.0 < @rules.size }
 
+    if @rules[id].is_withdrawn { continue }
     lines.push("{"  ".repeat(depth)}{id}: {@rules[id]}")
     for exception in reverse @exceptions[id] { pending.push((exception, depth + 1)) }
   }
@@ -236,9 +280,7 @@ pub fn Tree.outline(self) -> Text {
 
 proof fn stays_at(rules: [Rule], case: Case, at: Int, count: Int) {
   require 0 <= at < count <= rules.size and end_among(rules, at + 1, case) == at
-  require every id in at + 1..count {
-    not (rules[id].parent == at and case.meets_all(rules[id].conditions))
-  }
+  require every id in at + 1..count { not (rules[id].parent == at and rules[id].applies_to(case)) }
 
   claim end_among(rules, count, case) == at
   decreases count

@@ -12,7 +12,7 @@ fn saved_first_rules() -> Text {
     + saved_crow
     + `,"outcome":"bird","conditions":[`
     + saved_flies
-    + `]}`
+    + `],"is_withdrawn":false}`
     + `],"approvals":[`
     + `{"case":`
     + saved_dog
