@@ -79,7 +79,7 @@ pub fn CaseSet.remove(edit self, at: Size) {
 
   removed = fingerprint(@cases.remove(at))
   for _, edit similar in @positions {
-    if similar.find(at) is some(place) { similar.remove(place) }
+    similar.retain(position => position != at)
     for edit position in similar {
       if position > at { position -= 1 }
     }

@@ -1,10 +1,16 @@
 // Compares the package with a slow model of the spec, which calls none of the package's logic.
 
 import random
-import ripple { Approval, Case, Condition, Offer, Refusal, Rules, Test, Value }
+import ripple { Approval, Case, Change, Condition, Offer, Refusal, Rules, Test, Value }
 
 // A rule is known by the ids on the way to it, and all approved cases are in one list.
-data ModelRule { above: List<Int>, conditions: List<Condition>, outcome: Text }
+data ModelRule {
+  above: List<Int>,
+  conditions: List<Condition>,
+  outcome: Text,
+  is_withdrawn: Bool = false,
+}
+
 data Model { rules: List<ModelRule>, approvals: List<Approval> = [] }
 
 fn is_true(condition: Condition, case: Case) -> Bool {
@@ -23,6 +29,7 @@ fn is_true(condition: Condition, case: Case) -> Bool {
 fn Model.path(self, case: Case) -> List<Int> {
   var path = List<Int>()
   for id, rule in @rules {
+    if rule.is_withdrawn { continue }
     if rule.above == path and rule.conditions.all(each => is_true(each, case)) { path.push(id) }
   }
 
@@ -68,6 +75,58 @@ fn Model.correct(edit self, case: Case, outcome: Str, conditions: [Condition]) {
   self = trial
 }
 
+type Revision = amend(Int, List<Condition>) | withdraw(Int)
+
+// Returns a copy with the rule changed, and the approvals as they were.
+fn Model.revised(self, revision: Revision) -> Model {
+  id = match revision {
+    :amend(id, _) | :withdraw(id) => id
+  }
+
+  if id == 0 { fail Refusal.default_rule }
+  rule = @rules.get(id) else fail Refusal.no_such_rule(id)
+  if rule.is_withdrawn { fail Refusal.withdrawn(id) }
+
+  var trial = copy self
+  match revision {
+    :amend(_, []) => fail Refusal.no_conditions
+    :amend(_, conditions) => trial.rules[id].conditions = conditions
+    :withdraw(_) => for other, edit each in trial.rules {
+      if other == id or each.above.has(id) { each.is_withdrawn = true }
+    }
+  }
+
+  trial
+}
+
+fn Model.preview(self, revision: Revision) -> List<Change> {
+  trial = @revised(revision)
+  @approvals
+    .filter(approval => trial.judge(approval.case) != approval.outcome)
+    .map(approval => Change {
+      case: approval.case,
+      approved_outcome: approval.outcome,
+      new_outcome: trial.judge(approval.case),
+    })
+}
+
+fn Model.revise(edit self, revision: Revision, consent: [Approval]) {
+  var trial = @revised(revision), made = List<Approval>()
+  for at, approval in @approvals {
+    now = Approval { case: approval.case, outcome: trial.judge(approval.case) }
+    if now == approval { continue }
+    if not consent.has(now) { fail Refusal.disturbs(approval) }
+    trial.approvals[at] = now
+    made.push(now)
+  }
+
+  for listed in consent {
+    if not made.has(listed) { fail Refusal.not_a_change(listed) }
+  }
+
+  self = trial
+}
+
 // Lists the candidates in the order that NOTES.md gives for ties, and takes the best first.
 fn Model.offers(self, case: Case, outcome: Str) -> List<Offer> {
   @check_conflict(case, outcome)
@@ -106,6 +165,7 @@ fn Model.offers(self, case: Case, outcome: Str) -> List<Offer> {
 fn Model.outline(self) -> Text {
   var lines = List<(List<Int>, Text)>()
   for id, rule in @rules {
+    if rule.is_withdrawn { continue }
     conditions = rule.conditions.map(condition => "{condition}").join(" and ")
     start = if id == 0 { "by default" } else { "if {conditions} then" }
     var path = copy rule.above
@@ -217,6 +277,63 @@ fn take_back(edit rules: Rules, edit model: Model, edit rng: random.Rng) {
   expect if refusal is none { rules.all() == before.all() } else { rules == before }
 }
 
+fn draw_revision(model: Model, edit rng: random.Rng) -> Revision {
+  id = rng.below(model.rules.size + 2) - 1
+  if rng.below(4) == 0 { return :withdraw(id) }
+  var conditions = List<Condition>()
+  for _ in 0..[0, 1, 1, 1, 2, 2][rng.below(6)] { conditions.push(draw_condition(edit rng)) }
+
+  :amend(id, conditions)
+}
+
+// Shuffles the consent to some changes, and sometimes repeats one, drops one or adds others.
+fn draw_consent(changes: [Change], model: Model, edit rng: random.Rng) -> List<Approval> {
+  var consent = changes.map(change => Approval { case: change.case, outcome: change.new_outcome })
+  if rng.below(2) == 0 and consent.first() is some(first) { consent.push(Approval { ..first }) }
+  rng.shuffle(edit consent)
+  if rng.below(5) == 0 { _ = consent.pop() }
+  while rng.below(4) == 0 {
+    outcome = outcomes[rng.below(outcomes.size)]
+    consent.push(Approval { case: draw_approved(model, edit rng), outcome })
+  }
+
+  rng.shuffle(edit consent)
+  consent
+}
+
+fn revise(edit rules: Rules, edit model: Model, edit rng: random.Rng) {
+  revision = draw_revision(model, edit rng)
+  var changes = List<Change>(), expected = List<Change>()
+  preview_refusal = refusal_of(() => changes = match revision {
+    :amend(id, conditions) => rules.preview_amendment(id, conditions)
+    :withdraw(id) => rules.preview_withdrawal(id)
+  })
+
+  expect preview_refusal == refusal_of(() => expected = model.preview(revision))
+  expect changes == expected
+
+  consent = draw_consent(changes, model, edit rng)
+  before = copy rules
+  refusal = refusal_of(() => match revision {
+    :amend(id, conditions) => rules.amend(id, conditions, consent)
+    :withdraw(id) => rules.withdraw(id, consent)
+  })
+
+  expect refusal == refusal_of(() => model.revise(revision, consent))
+  expect refusal is none or rules == before
+  expect_same_rules(rules, model)
+}
+
+fn expect_same_rules(rules: Rules, model: Model) {
+  expect "{rules}" == model.outline()
+  expect rules.all().size == model.rules.size
+  spots = model.approvals.map(approval => (model.spot(approval.case), approval.case))
+  for id, rule in model.rules {
+    expect rules.all()[id].is_withdrawn == rule.is_withdrawn
+    expect rules.approved_at(id) == spots.filter(each => each.0 == id).map(each => each.1)
+  }
+}
+
 // Takes the same steps in the package and in the model, and returns how many rules they grew.
 fn compare_session(seed: u64, step_count: Size, reloads: Bool, changes_mind: Bool = false) -> Size {
   var rng = random.new(seed)
@@ -225,6 +342,7 @@ fn compare_session(seed: u64, step_count: Size, reloads: Bool, changes_mind: Boo
   for _ in 0..step_count {
     teach(edit rules, edit model, edit rng)
     if changes_mind and rng.below(6) == 0 { take_back(edit rules, edit model, edit rng) }
+    if changes_mind and rng.below(4) == 0 { revise(edit rules, edit model, edit rng) }
     if reloads { rules = Rules.from_json(rules.to_json()) }
     expect model.approvals.all(approval => rules.judge(approval.case) == approval.outcome)
     unseen = draw_case(edit rng)
@@ -233,13 +351,7 @@ fn compare_session(seed: u64, step_count: Size, reloads: Bool, changes_mind: Boo
   }
 
   expect Rules.from_json(rules.to_json()) == rules
-  expect "{rules}" == model.outline()
-  expect rules.all().size == model.rules.size
-  for id in 0..model.rules.size {
-    at_rule = model.approvals.filter(approval => model.spot(approval.case) == id)
-    expect rules.approved_at(id) == at_rule.map(approval => approval.case)
-  }
-
+  expect_same_rules(rules, model)
   model.rules.size
 }
 
