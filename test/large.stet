@@ -1,7 +1,7 @@
 // Runs the package on far more cases than an expert would review, and times each part.
 
 import random
-import ripple { Case, Condition, Rules, Test }
+import ripple { Approval, Case, Change, Condition, Rules, Test }
 
 const case_count = 100_000
 const rule_count = 5_000
@@ -60,12 +60,64 @@ fn grow_one_way(is_deep: Bool) {
   if Rules.from_json(rules.to_json()) != rules { panic("the rules didn't read back") }
 }
 
+// NOTES.md allows these calls a few seconds. This leaves room for a slow machine, and still catches
+// one that's quadratic, which would take minutes.
+const time_limit = 10s
+
+fn limited<E>(what: Str, work: fn() fails E) fails E {
+  start = Clock.monotonic()
+  timed(what, work)
+  if Clock.monotonic() - start > time_limit { panic("that took too long") }
+}
+
+// Moves every case to rule 1 and back, and then takes back the approvals that cost the most.
+fn change_every_case(cases: [Case]) {
+  var rules = Rules("usual")
+  _ = rules.correct(Case.of([]), "odd", [Condition("same 0", :missing)])
+  rules.take_back(Case.of([]))
+  for case in cases { rules.approve(case, "usual") }
+
+  everything = [Condition("same 0", :present)]
+  var changes = List<Change>()
+  limited("preview amending all", () => changes = rules.preview_amendment(1, everything))
+  limited(
+    "amend all",
+    () => rules.amend(1, everything, changes.reversed().map(each => each.consent())),
+  )
+  if rules.approved_at(1) != cases { panic("the cases didn't all move, in order") }
+
+  limited("preview withdrawing all", () => changes = rules.preview_withdrawal(1))
+  limited("withdraw all", () => rules.withdraw(1, changes.map(each => each.consent())))
+  limited("take back the oldest 1,000", () => for case in cases[..1000] { rules.take_back(case) })
+  if rules.approved_at(0) != cases[1000..] { panic("the wrong cases are left") }
+  if Rules.from_json(rules.to_json()) != rules { panic("the rules didn't read back") }
+}
+
+// The slowest kind of change, since each case that leaves rule 1 has to try every later rule.
+fn withdraw_from_wide_tree() {
+  var rules = Rules("0")
+  _ = rules.correct(Case.of([("m", :number(0.0))]), "m", [Condition("m", :present)])
+  for n in 1..case_count { rules.approve(Case.of([("m", :number(F64(n)))]), "m") }
+
+  for n in 1..=rule_count {
+    value = ripple.Value.number(F64(n))
+    _ = rules.correct(Case.of([("n", value)]), "{n}", [Condition("n", :equals(value))])
+  }
+
+  consent = rules.approved_at(1).map(case => Approval { case, outcome: "0" })
+  timed("withdraw all, past {rule_count} rules", () => rules.withdraw(1, consent))
+  if rules.approved_at(0).size != case_count { panic("the cases didn't all move") }
+}
+
 fn main() {
   timed("grow, print and reload a deep tree", () => grow_one_way(is_deep: true))
   timed("grow, print and reload a wide tree", () => grow_one_way(is_deep: false))
+  withdraw_from_wide_tree()
 
   var rng = random.new(1), cases = List<Case>()
   for _ in 0..case_count { cases.push(draw_case(edit rng)) }
+
+  change_every_case(cases)
 
   var crowded = Rules("usual")
   timed("approve all at one rule", () => for case in cases { crowded.approve(case, "usual") })
