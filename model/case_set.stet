@@ -78,14 +78,24 @@ pub fn CaseSet.remove(edit self, at: Size) {
   claim identical(@cases, (old @cases).without(at))
 
   removed = fingerprint(@cases.remove(at))
-  for _, edit similar in @positions {
-    similar.retain(position => position != at)
-    for edit position in similar {
-      if position > at { position -= 1 }
-    }
-  }
+  for _, edit similar in @positions { close_gap(edit similar, at) }
 
   if @positions.get(removed) is some([]) { @positions.swap_remove(removed) }
+}
+
+fn close_gap(edit positions: List<Size>, gap: Size) {
+  claim every position in positions {
+    any was in old positions { was == position + Int(position >= gap) }
+  }
+
+  claim every position in old positions {
+    position == gap or positions.has(if position < gap { position } else { position - 1 })
+  }
+
+  positions.retain(position => position != gap)
+  for edit position in positions {
+    if position > gap { position -= 1 }
+  }
 }
 
 // Adding up the features' hashes ignores their order.

@@ -47,7 +47,13 @@ pub fn Ledger.of(rule_count: Size, take cases: List<Case>, spots: [RuleId]) -> L
   claim identical(result.cases(), old cases) and result.spots == spots
 
   var ledger = Ledger(rule_count)
-  for at, case in take cases { ledger.add(spots[at], case) }
+  for at, case in take cases {
+    invariant ledger.at_rule.size == rule_count
+    invariant identical(ledger.cases(), (old cases)[..at]) and ledger.spots == spots[..at]
+
+    proof kept_cases(ledger.history, ledger.spots, spots[at], case)
+    ledger.add(spots[at], case)
+  }
 
   ledger
 }
@@ -56,6 +62,7 @@ pub fn Ledger.add_rule(edit self) {
   claim @at_rule.size == old @at_rule.size + 1 and @at_rule[@at_rule.size - 1].cases.is_empty()
   claim identical(@cases(), (old self).cases()) and @spots == old @spots
 
+  proof none_kept(@history, @spots, @at_rule.size)
   @at_rule.push(CaseSet())
 }
 
@@ -86,6 +93,10 @@ pub fn Ledger.remove(edit self, spot: RuleId, position: Size) {
   }
 
   at = @place_of(spot, position)
+  prove every id in 0..@at_rule.size { is_split(@history, @spots, id, at) } by {
+    split(@history, @spots, id, at)
+  }
+
   @at_rule[spot].remove(position)
   @spots.remove(at)
   @history = proof_only(@history.without(at))
@@ -93,8 +104,13 @@ pub fn Ledger.remove(edit self, spot: RuleId, position: Size) {
 
 // Returns where one of a rule's cases comes in the order of approval.
 fn Ledger.place_of(self, spot: RuleId, position: Size) -> Size {
+  claim result < @spots.size and @spots[result] == spot
+  claim kept_at(@history[..result], @spots[..result], spot).size == position
+
   var older = 0
   for at, other in @spots {
+    invariant older == kept_at(@history[..at], @spots[..at], spot).size
+
     if other != spot { continue }
     if older == position { return at }
     older += 1
@@ -108,10 +124,70 @@ pub fn Ledger.oldest_first(self) -> List<Case> {
   claim identical(result, @cases())
 
   var cases = List<Case>(), listed = List.filled(@at_rule.size, Size(0))
-  for spot in @spots {
+  for at, spot in @spots {
+    invariant identical(cases, @history[..at]) and listed.size == @at_rule.size
+    invariant every id, count in listed { count == kept_at(@history[..at], @spots[..at], id).size }
+
+    proof split(@history, @spots, spot, at)
     cases.push(@at_rule[spot].cases[listed[spot]])
     listed[spot] += 1
   }
 
   cases
+}
+
+// A rule has a case exactly when that's the case's spot.
+pub proof fn kept_cases(cases: [Case], spots: [RuleId], id: Int, case: Case) {
+  require cases.size == spots.size
+  claim kept_at(cases, spots, id).has(case)
+    == any at, other in cases { other == case and spots[at] == id }
+  decreases cases.size
+
+  if cases.size > 0 {
+    kept_cases(cases[..cases.size - 1], spots[..spots.size - 1], id, case)
+  }
+}
+
+proof fn none_kept(cases: [Case], spots: [RuleId], id: Int) {
+  require every spot in spots { spot != id }
+  claim kept_at(cases, spots, id).is_empty()
+  decreases cases.size
+
+  if cases.size > 0 and spots.size > 0 {
+    none_kept(cases[..cases.size - 1], spots[..spots.size - 1], id)
+  }
+}
+
+// Whether a rule has its cases from before the place `at`, any that's there, and then the later
+// ones.
+spec fn is_split(cases: [Case], spots: [RuleId], id: Int, at: Int) -> Bool {
+  require 0 <= at < cases.size and cases.size == spots.size
+
+  older = kept_at(cases[..at], spots[..at], id)
+  newer = kept_at(cases[at + 1..], spots[at + 1..], id)
+  identical(
+    kept_at(cases, spots, id),
+    if spots[at] == id { older + [cases[at]] + newer } else { older + newer },
+  ) and identical(kept_at(cases.without(at), spots.without(at), id), older + newer)
+}
+
+proof fn split(cases: [Case], spots: [RuleId], id: Int, at: Int) {
+  require 0 <= at < cases.size and cases.size == spots.size
+  claim is_split(cases, spots, id, at)
+
+  joined(cases[..at + 1], spots[..at + 1], cases[at + 1..], spots[at + 1..], id)
+  joined(cases[..at], spots[..at], cases[at + 1..], spots[at + 1..], id)
+}
+
+proof fn joined(cases: [Case], spots: [RuleId], more: [Case], more_spots: [RuleId], id: Int) {
+  require cases.size == spots.size and more.size == more_spots.size
+  claim identical(
+    kept_at(cases + more, spots + more_spots, id),
+    kept_at(cases, spots, id) + kept_at(more, more_spots, id),
+  )
+  decreases more.size
+
+  if more.size > 0 {
+    joined(cases, spots, more[..more.size - 1], more_spots[..more.size - 1], id)
+  }
 }

@@ -79,10 +79,25 @@ pub spec fn withdrawn(rules: [Rule], id: Int) -> [Rule] {
 
 // Whether a rule is `top`, or is beneath it.
 pub spec fn is_within(rules: [Rule], id: Int, top: Int) -> Bool {
+  claim if result { id >= top }
   decreases max(id, 0)
 
   id == top
     or (rules.get(id)?.parent is some(parent) and parent < id and is_within(rules, parent, top))
+}
+
+// Whether the rules differ only in which cases the exception `id` takes. One that's beneath a
+// withdrawn rule may differ too, since no case gets that far.
+pub spec fn is_revision(before: [Rule], after: [Rule], id: Int) -> Bool {
+  0 < id < before.size
+    and after.size == before.size
+    and not after[0].is_withdrawn
+    and every at, rule in after {
+      rule.parent == before[at].parent
+        and (at == id
+          or identical(rule, before[at])
+          or (rule.parent is some(parent) and parent < at and after[parent].is_withdrawn))
+    }
 }
 
 pub fn Tree.new(take default_outcome: Text) -> Tree {
@@ -105,21 +120,21 @@ pub fn Tree.last_rule(self, case: Case) -> RuleId {
 // Carries on with reasoning that has got to the rule `start`, and has tried every rule before
 // `untried`.
 fn Tree.last_rule_from(self, start: RuleId, untried: RuleId, case: Case) -> RuleId {
-  claim if 1 <= untried <= @rules.size and end_among(@rules, untried, case) == start {
-    result == @end(case)
-  }
-
-  require start < @rules.size
+  proved require 1 <= untried <= @rules.size and end_among(@rules, untried, case) == start
+  claim result == @end(case)
   claim terminates
 
   var at = start
   while @exceptions[at].first_where(id => id >= untried and @rules[id].applies_to(case))
       is some(next) {
+    invariant at < @rules.size and end_among(@rules, max(at + 1, untried), case) == at
     decreases @rules.size - at
 
+    proof stays_at(@rules, case, at, max(at + 1, untried), next)
     at = next
   }
 
+  proof stays_at(@rules, case, at, max(at + 1, untried), @rules.size)
   at
 }
 
@@ -133,23 +148,44 @@ pub fn Tree.spots_after(
   cases: [Case],
   spots: [RuleId],
 ) -> List<RuleId> {
+  proved require is_revision(@rules, revised.rules, id)
+  proved require spots.size == cases.size and every at, case in cases { spots[at] == @end(case) }
+  claim result.size == cases.size and every at, case in cases { result[at] == revised.end(case) }
+
   parent = @rules[id].parent else panic("only the default has no parent")
   passed = @ancestors_among(id)
-  var result = List<RuleId>()
+  var new_spots = List<RuleId>()
   for at, case in cases {
+    invariant new_spots.size == at
+      and every done in 0..at { new_spots[done] == revised.end(cases[done]) }
+
+    proof ancestor_was_reached(@rules, id, @rules.size, case)
     is_moved = passed[spots[at]] == parent
       and @rules[id].applies_to(case) != revised.rules[id].applies_to(case)
-    result.push(if is_moved { revised.last_rule_from(parent, id, case) } else { spots[at] })
+    proof revision_is_local(
+      @rules,
+      revised.rules,
+      id,
+      if is_moved { id } else { @rules.size },
+      case,
+    )
+    new_spots.push(if is_moved { revised.last_rule_from(parent, id, case) } else { spots[at] })
   }
 
-  result
+  new_spots
 }
 
 // For each rule, returns the last one on the way to it that's among the first `count`. A case that
 // ends at the rule was there when the rule `count` had its turn.
 fn Tree.ancestors_among(self, count: Size) -> List<RuleId> {
+  claim result.size == @rules.size
+  claim every id, ancestor in result { ancestor == ancestor_among(@rules, count, id) }
+
   var ancestors = List<RuleId>()
   for id, rule in @rules {
+    invariant ancestors.size == id
+      and every done in 0..id { ancestors[done] == ancestor_among(@rules, count, done) }
+
     ancestors.push(if id >= count and rule.parent is some(parent) { ancestors[parent] } else { id })
   }
 
@@ -187,6 +223,7 @@ pub fn Tree.attach(
 pub fn Tree.amend(edit self, id: RuleId, take conditions: List<Condition>) {
   require 0 < id < @rules.size
   claim identical(@rules, amended(old @rules, id, conditions))
+  claim is_revision(old @rules, @rules, id)
 
   @rules[id].conditions = conditions
 }
@@ -195,9 +232,15 @@ pub fn Tree.amend(edit self, id: RuleId, take conditions: List<Condition>) {
 pub fn Tree.withdraw(edit self, id: RuleId) {
   require 0 < id < @rules.size
   claim identical(@rules, withdrawn(old @rules, id))
+  claim is_revision(old @rules, @rules, id)
 
   @rules[id].is_withdrawn = true
   for later in id + 1..@rules.size {
+    invariant @rules.size == old @rules.size and every at, rule in old @rules {
+      is_withdrawn = rule.is_withdrawn or (at < later and is_within(old @rules, at, id))
+      identical(@rules[at], Rule { ..rule, is_withdrawn })
+    }
+
     if @rules[later].parent is some(parent) and @rules[parent].is_withdrawn {
       @rules[later].is_withdrawn = true
     }
@@ -278,14 +321,47 @@ pub fn Tree.outline(self) -> Text {
   lines.join("\n")
 }
 
-proof fn stays_at(rules: [Rule], case: Case, at: Int, count: Int) {
-  require 0 <= at < count <= rules.size and end_among(rules, at + 1, case) == at
-  require every id in at + 1..count { not (rules[id].parent == at and rules[id].applies_to(case)) }
+proof fn stays_at(rules: [Rule], case: Case, at: Int, untried: Int, count: Int) {
+  require 1 <= untried <= count <= rules.size and end_among(rules, untried, case) == at
+  require every id in untried..count { not (rules[id].parent == at and rules[id].applies_to(case)) }
 
   claim end_among(rules, count, case) == at
   decreases count
 
-  if count > at + 1 { stays_at(rules, case, at, count - 1) }
+  if count > untried { stays_at(rules, case, at, untried, count - 1) }
+}
+
+// The last rule on the way to `id` that's among the first `count`.
+spec fn ancestor_among(rules: [Rule], count: Int, id: Int) -> Int {
+  decreases max(id, 0)
+
+  if id >= count and rules.get(id)?.parent is some(parent) and parent < id {
+    ancestor_among(rules, count, parent)
+  } else {
+    id
+  }
+}
+
+proof fn ancestor_was_reached(rules: [Rule], count: Int, more: Int, case: Case) {
+  require 1 <= count <= more
+  claim ancestor_among(rules, count, end_among(rules, more, case)) == end_among(rules, count, case)
+  decreases more
+
+  if more > count { ancestor_was_reached(rules, count, more - 1, case) }
+}
+
+// A revision makes no difference to a case until the rule's turn, nor after it unless the case
+// gains or loses that rule.
+proof fn revision_is_local(before: [Rule], after: [Rule], id: Int, count: Int, case: Case) {
+  require is_revision(before, after, id)
+  require count <= id
+    or before[id].parent != end_among(before, id, case)
+    or before[id].applies_to(case) == after[id].applies_to(case)
+
+  claim end_among(before, count, case) == end_among(after, count, case)
+  decreases max(count, 0)
+
+  if count > 1 { revision_is_local(before, after, id, count - 1, case) }
 }
 
 pub proof fn end_is_reached(rules: [Rule], count: Int, case: Case) {
