@@ -80,9 +80,7 @@ pub fn Rules.amend(edit self, id: Int, conditions: [Condition], consent: [Approv
   claim if succeeds { identical(@all(), rules) }
   claim @keeps_approvals(before, consent)
 
-  revision = @amendment(id, conditions)
-  check_consent(revision.changes, consent)
-  self = revision.carry_out()
+  @carry_out(@amendment(id, conditions), consent)
 }
 
 // Lists the approved cases whose outcome `withdraw` would change, oldest approval first.
@@ -106,16 +104,28 @@ pub fn Rules.withdraw(edit self, id: Int, consent: [Approval]) fails Refusal {
   claim if succeeds { identical(@all(), rules) }
   claim @keeps_approvals(before, consent)
 
-  revision = @withdrawal(id)
-  check_consent(revision.changes, consent)
-  self = revision.carry_out()
+  @carry_out(@withdrawal(id), consent)
 }
 
 // What an amendment or a withdrawal would do. `spots` has the rule where each of the approved
 // `cases` would end.
 data Revision { tree: Tree, cases: List<Case>, spots: List<RuleId>, changes: List<Change> }
 
+// Whether this is what it would do to give `rules` this tree.
+spec fn Revision.is_of(self, rules: Rules) -> Bool {
+  identical(@cases, rules.approved_cases())
+    and @spots.size == @cases.size
+    and (every at, case in @cases { @spots[at] == @tree.end(case) })
+    and identical(@changes, rules.changes_under(@tree.rules))
+}
+
 fn Rules.amendment(self, id: Int, conditions: [Condition]) -> Revision fails Refusal {
+  claim succeeds == (@amendment_refusal(id, conditions) is none)
+  claim if fails refusal { identical(@amendment_refusal(id, conditions), refusal) }
+  claim if succeeds {
+    result.is_of(self) and identical(result.tree.rules, amended(@all(), id, conditions))
+  }
+
   exception = @changeable(id)
   if conditions.is_empty() { fail :no_conditions }
   var revised = copy @tree
@@ -124,6 +134,12 @@ fn Rules.amendment(self, id: Int, conditions: [Condition]) -> Revision fails Ref
 }
 
 fn Rules.withdrawal(self, id: Int) -> Revision fails Refusal {
+  claim succeeds == (@id_refusal(id) is none)
+  claim if fails refusal { identical(@id_refusal(id), refusal) }
+  claim if succeeds {
+    result.is_of(self) and identical(result.tree.rules, withdrawn(@all(), id))
+  }
+
   exception = @changeable(id)
   var revised = copy @tree
   revised.withdraw(exception)
@@ -137,12 +153,16 @@ fn Rules.changeable(self, id: Int) -> RuleId fails Refusal {
   id
 }
 
-// `revised` differs from the tree in which cases the rule `id` takes.
 fn Rules.revision(self, take revised: Tree, id: RuleId) -> Revision {
+  proved require tree.is_revision(@tree.rules, revised.rules, id)
+  claim result.is_of(self) and identical(result.tree, old revised)
+
   cases = @approved.oldest_first()
   spots = @tree.spots_after(revised, id, cases, @approved.spots)
   var changes = List<Change>()
   for at, case in cases {
+    invariant identical(changes, changes_between(@tree.rules, revised.rules, cases[..at]))
+
     approved_outcome = @tree.rules[@approved.spots[at]].outcome
     new_outcome = revised.rules[spots[at]].outcome
     if new_outcome != approved_outcome {
@@ -153,9 +173,22 @@ fn Rules.revision(self, take revised: Tree, id: RuleId) -> Revision {
   Revision { tree: revised, cases, spots, changes }
 }
 
-fn Revision.carry_out(take self) -> Rules {
-  approved = Ledger.of(@tree.rules.size, take @cases, @spots)
-  Rules { tree: take @tree, approved }
+fn Rules.carry_out(edit self, take revision: Revision, consent: [Approval]) fails Refusal {
+  spec before = old self
+  spec rules = (old revision).tree.rules
+  spec reason = consent_refusal(before.changes_under(rules), consent)
+
+  proved require revision.is_of(self) and are_proper(revision.tree.rules)
+  claim succeeds == (reason is none)
+  claim if fails refusal { identical(reason, refusal) and identical(self, before) }
+  claim if succeeds { identical(@all(), rules) }
+  claim @keeps_approvals(before, consent)
+
+  proof changes_are_distinct(@tree.rules, rules, @approved_cases())
+  proof changes_are_exact(@tree.rules, rules, @approved_cases())
+  check_consent(revision.changes, consent)
+  approved = Ledger.of(revision.tree.rules.size, take revision.cases, revision.spots)
+  self = Rules { tree: take revision.tree, approved }
 }
 
 // Fails unless `consent` has each of the changes, and nothing else.
@@ -165,10 +198,25 @@ fn check_consent(changes: [Change], consent: [Approval]) fails Refusal {
   claim if fails refusal { identical(consent_refusal(changes, consent), refusal) }
 
   var changed = CaseSet()
-  for change in changes { changed.add(change.case) }
+  for at, change in changes {
+    invariant changed.cases.size == at
+      and every done in 0..at { identical(changed.cases[done], changes[done].case) }
+
+    changed.add(change.case)
+  }
 
   var is_accepted = List.filled(changes.size, false), first_extra: Approval? = none
-  for listed in consent {
+  for done, listed in consent {
+    invariant is_accepted.size == changes.size and every at, change in changes {
+      is_accepted[at] == approves(consent[..done], change.case, change.new_outcome)
+    }
+
+    invariant identical(
+      first_extra,
+      consent[..done].first_where(each => not is_among(each, changes)),
+    )
+
+    proof cases.identical_to(listed.case)
     if changed.find(listed.case) is some(at) and changes[at].new_outcome == listed.outcome {
       is_accepted[at] = true
     } else if first_extra is none {
@@ -181,4 +229,34 @@ fn check_consent(changes: [Change], consent: [Approval]) fails Refusal {
   }
 
   if first_extra is some(listed) { fail :not_a_change(listed) }
+}
+
+// The changes are those of just the cases that get another outcome.
+pub proof fn changes_are_exact(before: [Rule], after: [Rule], cases: [Case]) {
+  claim every change in changes_between(before, after, cases) {
+    (any case in cases { identical(case, change.case) })
+      and change.approved_outcome == outcome_by(before, change.case)
+      and change.new_outcome == outcome_by(after, change.case)
+      and change.new_outcome != change.approved_outcome
+  }
+
+  claim every case in cases {
+    outcome_by(before, case) == outcome_by(after, case)
+      or any change in changes_between(before, after, cases) { identical(change.case, case) }
+  }
+
+  decreases cases.size
+
+  if cases.size > 0 { changes_are_exact(before, after, cases[..cases.size - 1]) }
+}
+
+proof fn changes_are_distinct(before: [Rule], after: [Rule], cases: [Case]) {
+  require every at, case in cases { not cases[..at].has(case) }
+  claim changes_between(before, after, cases).all_distinct(change => change.case)
+  decreases cases.size
+
+  if cases.size > 0 {
+    changes_are_distinct(before, after, cases[..cases.size - 1])
+    changes_are_exact(before, after, cases[..cases.size - 1])
+  }
 }

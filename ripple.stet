@@ -2,7 +2,7 @@
 
 pub module
 
-part revising, saving, old_files
+part revising, saving, old_files, proofs/approvals
 
 // A release proves that no index is out of range.
 must only panic explicitly
@@ -81,14 +81,7 @@ pub type Rules { tree: Tree, approved: Ledger }
   // Each approved case is kept once, at the rule where its reasoning ends.
   claim every at, case in @approved.cases() { @tree.end(case) == @approved.spots[at] }
   claim every at, case in @approved.cases() { not @approved.cases()[..at].has(case) }
-  // Each exception has a condition, and gives another outcome than its parent does.
-  claim every rule in @tree.rules {
-    if rule.parent is some(parent) {
-      not rule.conditions.is_empty()
-        and parent < @tree.rules.size
-        and rule.outcome != @tree.rules[parent].outcome
-    }
-  }
+  claim are_proper(@tree.rules)
   // An id always means the same rule, and a withdrawal is for good.
   claim every pub method {
     every id, rule in old @tree.rules {
@@ -115,6 +108,17 @@ pub type Rules { tree: Tree, approved: Ledger }
       }
     }
   }
+
+// Whether each exception has a condition, and gives another outcome than its parent does.
+spec fn are_proper(rules: [Rule]) -> Bool {
+  every rule in rules {
+    if rule.parent is some(parent) {
+      not rule.conditions.is_empty()
+        and parent < rules.size
+        and rule.outcome != rules[parent].outcome
+    }
+  }
+}
 
 // Every approved case, oldest approval first.
 pub spec fn Rules.approved_cases(self) -> [Case] { @approved.cases() }
@@ -182,18 +186,6 @@ pub proof fn identical_cases_have_one_outcome(rules: Rules, a: Approval, b: Appr
   }
 }
 
-proof fn approved_at_its_spot(rules: Rules, case: Case) {
-  claim every id, set in rules.approved.at_rule {
-    set.cases.has(case) == (rules.approved_cases().has(case) and id == rules.spot(case))
-  }
-
-  prove every other: Case {
-    if other == case { rules.spot(other) == rules.spot(case) }
-  } by {
-    tree.identical_cases_end_together(rules.tree.rules, rules.tree.rules.size, other, case)
-  }
-}
-
 // Returns rules that give every case the same outcome.
 pub fn Rules.new(take default_outcome: Text) -> Rules {
   claim every case: Case { result.judge(case) == default_outcome }
@@ -242,6 +234,8 @@ pub fn Rules.approve(edit self, case: Case, outcome: Str) fails Refusal {
   given = @tree.rules[spot].outcome
   if given == outcome {
     @approved.add(spot, case)
+    proof cases.identical_to(case)
+    proof one_case_added(old self, self, case)
     return
   }
 
@@ -252,10 +246,14 @@ pub fn Rules.approve(edit self, case: Case, outcome: Str) fails Refusal {
 // Takes back a case's approval, so that it can be corrected, or approved again as the newest. No
 // rule changes.
 pub fn Rules.take_back(edit self, case: Case) fails Refusal {
-  claim succeeds == (old self).approved_cases().has(case)
+  spec before = (old self).approved_cases()
+
+  claim succeeds == before.has(case)
   claim if fails refusal { refusal is :not_approved and identical(self, old self) }
   claim identical(@tree, old @tree)
-  claim identical(@approved_cases(), (old self).approved_cases().filter(other => other != case))
+  claim if succeeds {
+    identical(@approved_cases(), before.filter(other => other != case))
+  }
 
   // Every other case keeps its approval and its outcome.
   claim every other: Case {
@@ -265,9 +263,17 @@ pub fn Rules.take_back(edit self, case: Case) fails Refusal {
   }
 
   proof approved_at_its_spot(self, case)
+  proof cases.identical_to(case)
   spot = @tree.last_rule(case)
   position = @approved.at_rule[spot].find(case) else fail :not_approved
   @approved.remove(spot, position)
+  prove every at, other in before {
+    if other == case { is_without(before.without(at), before, case) }
+  } by {
+    one_case_removed(before, at, case)
+  }
+
+  prove is_without(@approved_cases(), before, case)
 }
 
 // Returns the features that separate a misjudged case from the approved cases at the rule where its
@@ -369,6 +375,7 @@ pub fn Rules.correct(edit self, case: Case, outcome: Str, conditions: [Condition
     }
   }
 
+  proof approved_at_its_spot(self, case)
   spot = @spot_to_correct(case, outcome)
   if conditions.is_empty() { fail :no_conditions }
   if conditions.first_where(condition => not case.meets(condition)) is some(condition) {
@@ -377,12 +384,20 @@ pub fn Rules.correct(edit self, case: Case, outcome: Str, conditions: [Condition
 
   if @approved.at_rule[spot].cases.first_where(other => other.meets_all(conditions))
       is some(other) {
+    proof approved_at_its_spot(self, other)
     fail :disturbs(Approval { case: other, outcome: @tree.rules[spot].outcome })
+  }
+
+  prove every other in @approved_cases() {
+    not (@spot(other) == spot and other.meets_all(conditions))
+  } by {
+    approved_at_its_spot(self, other)
   }
 
   id = @tree.attach(spot, conditions, outcome, case)
   @approved.add_rule()
   @approved.add(id, case)
+  proof one_case_added(before, self, case)
   id
 }
 
@@ -414,6 +429,13 @@ pub fn Rules.approved_at(self, id: RuleId) -> [Case] {
 
   // They're in the order of approval.
   claim identical(result, @approved_cases().filter(case => @spot(case) == id))
+
+  proof kept_where_they_end(@tree.rules, @approved_cases(), @approved.spots, id)
+  prove every case: Case {
+    @approved.at_rule[id].cases.has(case) == (@approved_cases().has(case) and id == @spot(case))
+  } by {
+    approved_at_its_spot(self, case)
+  }
 
   @approved.at_rule[id].cases
 }

@@ -38,9 +38,11 @@ pub fn Rules.from_json(source: [u8]) -> Rules fails json.Error | Inconsistent {
   json.decode_saved<Saved>(source).replay()
 }
 
-// The decisions that are saved always load, and give the same rules and the same approvals.
+// The decisions that are saved always load, and give the same rules and the same approvals, in
+// the same order.
 pub proof fn saved_rules_load_again(rules: Rules, case: Case, outcome: Str) {
   claim identical(rules.decisions().replay().all(), rules.all())
+  claim identical(rules.decisions().replay().approved_cases(), rules.approved_cases())
   claim rules.decisions().replay().is_approved(case, outcome) == rules.is_approved(case, outcome)
 }
 
@@ -70,12 +72,19 @@ spec fn lists(exceptions: [Exception], rules: [Rule]) -> Bool {
 
 fn Rules.decisions(self) -> Saved {
   claim result.describes(self) and result.corrections is none
+  claim identical(result.approvals.map(each => each.case), @approved_cases())
 
   var approvals = List<Approval>()
   for at, case in take @approved.oldest_first() {
+    invariant approvals.size == at and every done, each in approvals {
+      identical(each.case, @approved_cases()[done])
+        and each.outcome == outcome_by(@tree.rules, each.case)
+    }
+
     approvals.push(Approval { case, outcome: @all()[@approved.spots[at]].outcome })
   }
 
+  proof identical_cases_share_a_spot(self)
   exceptions = @all()[1..].map(rule => Exception {
     parent: rule.parent else panic("only the default has no parent"),
     case: rule.cornerstone else panic("only the default has no case"),
@@ -97,10 +106,22 @@ fn Saved.replay(take self) -> Rules fails Inconsistent {
     }
   }
 
+  claim if succeeds and @corrections is none and @approvals.all_distinct(each => each.case) {
+    identical(result.approved_cases(), @approvals.map(each => each.case))
+  }
+
   var rules = match (@exceptions, @corrections) {
     (some(exceptions), _) => restore(@default_outcome, exceptions)
     (_, some(corrections)) => replay_corrections(@default_outcome, corrections)
     else => panic("a file has one or the other")
+  }
+
+  prove every original: Rules {
+    if @describes(original) and (@corrections is none or original.is_as_corrected()) {
+      every each in @approvals { rules.judge(each.case) == each.outcome }
+    }
+  } by {
+    saved_approvals_are_right(self, original, rules)
   }
 
   rules.approve_all(take @approvals)
@@ -109,8 +130,24 @@ fn Saved.replay(take self) -> Rules fails Inconsistent {
 
 // Returns rules with these exceptions, and no approved case.
 fn restore(default_outcome: Str, exceptions: [Exception]) -> Rules fails Inconsistent {
+  claim if succeeds {
+    result.tree.rules[0].outcome == default_outcome and lists(exceptions, result.tree.rules)
+  }
+
+  claim if succeeds { result.approved_cases().is_empty() }
+  claim every original: Rules {
+    if original.tree.rules[0].outcome == default_outcome
+        and lists(exceptions, original.tree.rules) {
+      succeeds and identical(result.tree.rules, original.tree.rules)
+    }
+  }
+
   var restored = Tree(default_outcome)
-  for each in exceptions {
+  for at, each in exceptions {
+    invariant restored.rules[0].outcome == default_outcome
+      and lists(exceptions[..at], restored.rules)
+    invariant are_proper(restored.rules)
+
     if each.refusal(restored.rules) is some(refusal) {
       fail Inconsistent { case: each.case, refusal }
     }
@@ -143,7 +180,20 @@ fn Rules.approve_all(edit self, take approvals: List<Approval>) fails Inconsiste
     }
   }
 
+  claim if succeeds
+      and (old self).approved_cases().is_empty()
+      and approvals.all_distinct(each => each.case) {
+    identical(@approved_cases(), approvals.map(each => each.case))
+  }
+
   for at, each in take approvals {
+    invariant if (old self).approved_cases().is_empty()
+        and (old approvals).all_distinct(done => done.case) {
+      @approved_cases().size == at and every done in 0..at {
+        identical(@approved_cases()[done], (old approvals)[done].case)
+      }
+    }
+
     invariant identical(@tree, old @tree)
     invariant every done in (old approvals)[..at] { (old self).judge(done.case) == done.outcome }
     invariant every case: Case {
@@ -162,8 +212,24 @@ fn Rules.approve_all(edit self, take approvals: List<Approval>) fails Inconsiste
       }
     }
 
+    proof cases.identical_to(each.case)
+    prove if (old self).approved_cases().is_empty()
+        and (old approvals).all_distinct(done => done.case) {
+      not @approved_cases().has(each.case)
+    }
+
     @approve(each.case, each.outcome) catch refusal {
       fail Inconsistent { case: each.case, refusal }
     }
+  }
+}
+
+proof fn saved_approvals_are_right(saved: Saved, original: Rules, rules: Rules) {
+  require saved.describes(original) and identical(rules.tree.rules, original.tree.rules)
+  claim every each in saved.approvals { rules.judge(each.case) == each.outcome }
+
+  prove every each in saved.approvals { rules.judge(each.case) == each.outcome } by {
+    prove approves(saved.approvals, each.case, each.outcome)
+    approved_case_has_its_outcome(original, each.case, each.outcome)
   }
 }

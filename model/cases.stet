@@ -161,3 +161,14 @@ pub Value is StandIn {
 }
 
 pub Condition is Json
+
+// Cases that are identical to one case are identical to each other.
+pub proof fn identical_to(case: Case) {
+  claim case == case
+  claim every a: Case { (a == case) == (case == a) }
+  claim every a: Case {
+    every b: Case {
+      if a == case { (b == a) == (b == case) and (a == b) == (b == case) }
+    }
+  }
+}
