@@ -170,8 +170,6 @@ pub spec fn Rules.is_obstacle(self, refusal: Refusal, case: Case, outcome: Str) 
 pub proof fn approved_case_has_its_outcome(rules: Rules, case: Case, outcome: Str) {
   require rules.is_approved(case, outcome)
   claim rules.judge(case) == outcome
-
-  approved_at_its_spot(rules, case)
 }
 
 // Identical cases are never approved with different outcomes.
@@ -179,8 +177,6 @@ pub proof fn identical_cases_have_one_outcome(rules: Rules, a: Approval, b: Appr
   require rules.is_approved(a.case, a.outcome) and rules.is_approved(b.case, b.outcome)
   claim if a.case == b.case { a.outcome == b.outcome }
 
-  approved_at_its_spot(rules, a.case)
-  approved_at_its_spot(rules, b.case)
   if a.case == b.case {
     tree.identical_cases_end_together(rules.tree.rules, rules.tree.rules.size, a.case, b.case)
   }
@@ -235,7 +231,6 @@ pub fn Rules.approve(edit self, case: Case, outcome: Str) fails Refusal {
   if given == outcome {
     @approved.add(spot, case)
     proof cases.identical_to(case)
-    proof one_case_added(old self, self, case)
     return
   }
 
@@ -272,8 +267,6 @@ pub fn Rules.take_back(edit self, case: Case) fails Refusal {
   } by {
     one_case_removed(before, at, case)
   }
-
-  prove is_without(@approved_cases(), before, case)
 }
 
 // Returns the features that separate a misjudged case from the approved cases at the rule where its

@@ -146,7 +146,6 @@ fn restore(default_outcome: Str, exceptions: [Exception]) -> Rules fails Inconsi
   for at, each in exceptions {
     invariant restored.rules[0].outcome == default_outcome
       and lists(exceptions[..at], restored.rules)
-    invariant are_proper(restored.rules)
 
     if each.refusal(restored.rules) is some(refusal) {
       fail Inconsistent { case: each.case, refusal }
@@ -230,6 +229,5 @@ proof fn saved_approvals_are_right(saved: Saved, original: Rules, rules: Rules) 
 
   prove every each in saved.approvals { rules.judge(each.case) == each.outcome } by {
     prove approves(saved.approvals, each.case, each.outcome)
-    approved_case_has_its_outcome(original, each.case, each.outcome)
   }
 }

@@ -48,7 +48,6 @@ pub fn Ledger.of(rule_count: Size, take cases: List<Case>, spots: [RuleId]) -> L
 
   var ledger = Ledger(rule_count)
   for at, case in take cases {
-    invariant ledger.at_rule.size == rule_count
     invariant identical(ledger.cases(), (old cases)[..at]) and ledger.spots == spots[..at]
 
     proof kept_cases(ledger.history, ledger.spots, spots[at], case)
@@ -125,6 +124,7 @@ pub fn Ledger.oldest_first(self) -> List<Case> {
 
   var cases = List<Case>(), listed = List.filled(@at_rule.size, Size(0))
   for at, spot in @spots {
+    // The oldest are listed so far, and `listed` says how many came from each rule.
     invariant identical(cases, @history[..at]) and listed.size == @at_rule.size
     invariant every id, count in listed { count == kept_at(@history[..at], @spots[..at], id).size }
 
@@ -175,6 +175,7 @@ proof fn split(cases: [Case], spots: [RuleId], id: Int, at: Int) {
   require 0 <= at < cases.size and cases.size == spots.size
   claim is_split(cases, spots, id, at)
 
+  // Both lists end with the newer cases, and only the first has the one at `at` before those.
   joined(cases[..at + 1], spots[..at + 1], cases[at + 1..], spots[at + 1..], id)
   joined(cases[..at], spots[..at], cases[at + 1..], spots[at + 1..], id)
 }

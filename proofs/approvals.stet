@@ -34,7 +34,6 @@ proof fn one_case_added(before: Rules, after: Rules, case: Case) {
   claim after.adds_only(before, case, after.tree.rules[after.spot(case)].outcome)
 
   identical_cases_share_a_spot(before)
-  identical_cases_share_a_spot(after)
 }
 
 proof fn identical_cases_share_a_spot(rules: Rules) {
@@ -80,13 +79,4 @@ proof fn one_case_removed(all: [Case], at: Int, case: Case) {
   claim is_without(all.without(at), all, case)
 
   cases.identical_to(case)
-  prove every place, other in all { (other == case) == (place == at) }
-  filter_all(all[..at], other => other != case)
-  filter_all(all[at + 1..], other => other != case)
-  filter_join(all[..at + 1], all[at + 1..], other => other != case)
-  prove every other: Case {
-    all.without(at).has(other) == (all.has(other) and other != case)
-  } by {
-    cases.identical_to(other)
-  }
 }
