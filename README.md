@@ -30,6 +30,20 @@ fn main() {
 
 demo/main.stet is a longer session.
 
+The expert can change their mind too. An approved case keeps its outcome until they take it back, or consent to that very change:
+
+```stet
+  // This prints "(flies = true, kg = 0.5) would go from bird to mammal".
+  lighter = [Condition("kg", :below(0.1))]
+  changes = rules.preview_amendment(1, lighter)
+  for change in changes {
+    Console.print("{change.case} would go from {change.approved_outcome} to {change.new_outcome}")
+  }
+
+  // Do this only once the expert has agreed to them.
+  rules.amend(1, lighter, changes.map(change => change.consent()))
+```
+
 ## Calls
 | Call | What it does |
 |-|-|
@@ -39,35 +53,49 @@ demo/main.stet is a longer session.
 | `approve(case, outcome)` | Records a right answer, which the case then keeps. To approve the rules' own answer, pass a copy: `Text(rules.judge(case))`. |
 | `offers(case, outcome)` | Returns conditions that separate a misjudged case, best first. Each says how many approved cases it `rules_out`, and whether it `is_enough` alone. |
 | `correct(case, outcome, conditions)` | Adds an exception, approves the case, and returns the new rule's id. The conditions can be offers or your own, and all have to hold. |
-| `all()`, `approved_at(id)` | Return the rules, each with its `parent` and the `cornerstone` case that prompted it, and the approved cases that end at one. |
-| `"{rules}"` | Prints the tree as an outline. |
-| `to_json()`, `Rules.from_json(text)` | Save and load. Loading makes every decision again, and fails if a file's decisions contradict each other. |
+| `take_back(case)` | Takes back an approval, and changes no rule. The case can then be corrected, or approved again as the newest. |
+| `amend(id, conditions, consent)` | Gives an exception new conditions. It keeps its id, outcome, exceptions and place. |
+| `withdraw(id, consent)` | Stops an exception and all beneath it from applying, for good. |
+| `preview_amendment(id, conditions)`, `preview_withdrawal(id)` | Return a `Change` for each approved case whose outcome would change, oldest approval first. |
+| `all()`, `approved_at(id)` | Return the rules, each with its `parent`, the `cornerstone` case that prompted it and whether it `is_withdrawn`, and the approved cases that end at one now. |
+| `"{rules}"` | Prints the tree as an outline, without the withdrawn rules. |
+| `to_json()`, `Rules.from_json(text)` | Save and load. Loading fails if a file approves a case with an outcome that its rules don't give, or has an exception that no call could have made. |
+
+`consent` is a list of `Approval`s, each a case and its new outcome. It has to have exactly the changes that the call would make, but its order and any repeats don't matter.
+
+Files from before rules could be amended still load, and their corrected cases count as the oldest. Saving writes a new form, which that version refuses.
 
 A case has named features, each a `:text`, a `:flag` or a `:number`. A number is a finite F64, so check one from outside with `Number.of(x)`, and keep long ids as text, since two that round to the same number count as identical. `json.decode_strict<Case>` reads a plain object such as `{"flies":true,"kg":0.5}`. So does `json.decode`, but it reads any half of a surrogate pair as U+FFFD, which can also make two ids alike.
 
 A condition tests one feature by `:equals`, `:differs`, `:below`, `:at_most`, `:at_least`, `:above`, `:present` or `:missing`. A feature that a case lacks passes only `:missing`.
 
-`approve`, `offers` and `correct` fail with a `Refusal`:
+A call that's refused fails with a `Refusal`:
 
 | Refusal | Why |
 |-|-|
-| `:disturbs(approval)` | This approved case meets the conditions too. Add another, or pick a different one. |
+| `:disturbs(approval)` | This approved case would lose its outcome. For a correction, add another condition or pick a different one. For an amendment or a withdrawal, the consent lacks this case's change. |
 | `:conflict(approval)` | An identical case is approved with another outcome. Give the new case a feature that tells them apart. |
 | `:misjudged(outcome)` | The rules give another outcome, so call `correct`. |
 | `:already_right` | There's nothing to correct, so call `approve`. |
 | `:not_met(condition)`, `:no_conditions` | A condition isn't true of the case, or none was picked. |
+| `:not_approved` | No identical case is approved, so there's nothing to take back. |
+| `:default_rule`, `:withdrawn(id)`, `:no_such_rule(id)` | The id isn't that of an exception that can be amended or withdrawn. |
+| `:not_a_change(approval)` | The consent lists this change, which wouldn't be made. |
 
 Judging looks only at the exceptions along one path. Approving, whether or not it's refused, doesn't slow down as more cases are approved. Offering and correcting look at each approved case at one rule. With 100,000 cases of 20 features at one rule, approving them all takes about 0.15 s, and offering and correcting there about 0.5 s.
+
+With as many cases, a preview takes about 0.3 s, an amendment or a withdrawal that changes them all 0.7 s, and taking back a thousand 0.6 s. The first three copy the approved cases, up to three times, and judge again each one that moves. So they take longer if many cases have to get past many rules: about 3.5 s for 100,000 cases and 5,000 rules.
 
 ## What's proved
 `stet prove --list-claims` lists the claims behind these.
 
 **Approvals**
-- An approved case has the outcome that it was approved with, and no call takes an approval away.
+- An approved case has the outcome that it was approved with, and keeps both until it's taken back or the expert consents to that very change.
 - New rules have no approved cases, and `approve` and `correct` approve only the case that they're given.
 - Identical cases are never approved with different outcomes.
 - An approval is accepted exactly when the rules give that outcome. It changes no rule, and approving a case again changes nothing at all.
-- `approved_at` lists each approved case that ends at that rule once, oldest first.
+- `approved_at` lists each approved case that ends at that rule once, oldest first. There's one order across all rules. A newly approved case comes last, and no call reorders the others.
+- `take_back` is accepted exactly when an identical case is approved. It removes just that approval and changes no rule, and a refusal changes nothing.
 
 **Corrections**
 - After an accepted correction, the new case gets its outcome and is approved.
@@ -75,26 +103,31 @@ Judging looks only at the exceptions along one path. Approving, whether or not i
 - A correction adds one rule where the reasoning ended, with the case, outcome and conditions that it was given. It changes the outcome of just those cases that ended there and meet its conditions.
 - A refusal by `approve`, `offers` or `correct` changes nothing, and its reason is true, as the table above gives it.
 
+**Amending and withdrawing**
+- An amendment changes only that rule's conditions, and a withdrawal only marks that rule and all beneath it. No call removes a rule, changes its parent, outcome or case, or undoes a withdrawal.
+- A preview lists exactly the approved cases whose outcome would change, oldest first, with both outcomes. Consenting to that list straight away is always accepted.
+- Each is accepted exactly when none of the reasons in NOTES.md applies. A refusal gives the first that does, with the oldest case that lacks consent or the first change that wouldn't be made, and changes nothing.
+
 **Offers**
 - Each offer is true of the case, has the right count, and rules out an approved case if that spot has any. It `is_enough` exactly when it would be accepted alone. Those that rule out the most come first.
 - Each feature in which an approved case at that spot differs has an offer that rules that case out.
-- If there are any offers, all of them together are accepted. There are none only if the case has no features and ends at the default rule, with no case approved there. Then any `:missing` condition is accepted.
+- If there are any offers, all of them together are accepted. There are none only if the case has no features and ends at a rule with no approved case. Then any `:missing` condition is accepted.
 
 **Judging**
 - Each test, such as `:below`, means what `Condition.is_true_of` in model/cases.stet says. `Case.of` keeps exactly the features that it's given, and fails only on a repeated name.
-- The oldest exception that applies is followed. `explain` gives the path from the default to the rule that decided, and the case meets every condition on it.
+- The oldest exception that applies is followed. `explain` gives the path from the default to the rule that decided, and the case meets every condition on it. No rule on it is withdrawn.
 
 **Saving**
-- The decisions that are saved always load again, as the same rules with the same approvals. Any other list of decisions that loads gives just the exceptions and approvals that it lists. Writing the decisions as JSON and reading them back is only tested.
+- The decisions that are saved always load again, as the same rules with the same approvals in the same order. Any other list of decisions that loads gives just the exceptions and approvals that it lists. The older form loads as the rules that it describes, provided that each corrected case ends at its own rule, as it always did. Writing the decisions as JSON and reading them back is only tested.
 
 The proofs rest on the claims of Stet's own libraries, and are about calls that return. Memory and time aren't covered.
 
 ## What's only tested
-- The JSON of saved rules, cases and conditions, the order of the approved cases after loading, and which decision a refused file is blamed on.
+- The JSON of saved rules, cases and conditions, the order of the approved cases after loading an older file, and which decision a refused file is blamed on.
 - The form of each offer, such as `>=` and `<=` for a number, the order of offers that tie, that none is repeated, and that every feature is offered where nothing is approved yet.
-- Printing, including the refusals' messages, that no name, text or outcome can break a line, and that printing the outline ends.
+- Printing, including the refusals' messages, that the outline leaves out withdrawn rules, that no name, text or outcome can break a line, and that printing the outline ends.
 
-tests/model.tests compares whole sessions with a plain model, with and without saving and loading between the steps. test/large.stet runs 100,000 cases, and test/growth.stet checks which calls keep their speed as cases are approved.
+tests/model.tests compares whole sessions with a plain model, with and without saving and loading between the steps. test/large.stet runs 100,000 cases and times changing them all, and test/growth.stet checks which calls keep their speed as cases are approved.
 
 ## What's checked at run time
-No index in the package can be out of range, which is proved. A panic checks that the id given to `approved_at` is a rule's, that a number given as a `Number` is finite, that a number which is being saved prints as valid JSON, and that no count overflows.
+No index in the package can be out of range, which is proved. A panic checks that the id given to `approved_at` is a rule's, that a number given as a `Number` is finite, that a number which is being saved prints as valid JSON, and that no count overflows. A few more check the package's own bookkeeping, such as that every exception has a parent.
