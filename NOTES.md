@@ -1,17 +1,20 @@
 # Notes
 
 ## Open questions about the spec
-None.
+1. What should forgetting do if an approved case needs that feature for its outcome? The ticket doesn't say, and going ahead would break rule 2, and rule 4 if two cases differ only there. So it's refused, and I'm shown that case. I can amend or withdraw the rule, or take the case back, and then forget the feature.
+2. Should a record number that's in a rule's condition be forgotten too? The ticket says that the numbers mustn't be sent, but also that no condition changes. So a condition such as `record = "R-102"` stays, and **its number is still in the saved file**. Amending the rule removes it. A withdrawn rule can't be amended, so nothing removes it from one, and the outline doesn't show it.
 
 ## Rules that must always hold
 1. After an accepted correction, the new case gets the outcome that I asked for.
-2. A case that I approved keeps its approval and its outcome until I take it back or consent to that very change. No case is approved unless I approved or corrected it.
-3. A correction that would disturb an approved case is refused, and I'm shown that case. So is an amendment or a withdrawal that I haven't consented to. A refusal changes nothing.
+2. A case that I approved keeps its approval and its outcome until I take it back or consent to that very change. No case is approved unless I approved or corrected it. When I forget a feature, the shorter case takes over that approval and that outcome.
+3. A correction that would disturb an approved case is refused, and I'm shown that case. So is an amendment or a withdrawal that I haven't consented to, and so is forgetting a feature if that would change an approved outcome. A refusal changes nothing.
 4. Identical cases are never approved with different outcomes.
 5. A correction is local. It's attached where the reasoning ended, with the case that prompted it, and it only changes cases that ended there and meet its conditions.
 6. I'm never stuck. Each feature that I'm offered is true of my case and separates it from an approved case at that spot, if there are any, and together they're always enough. There's nothing to offer only if my case has no features and ends at a rule with no approved case. Then any `is missing` condition that I write is accepted.
 7. A preview lists exactly the changes that the amendment or withdrawal would make to approved outcomes, and changes nothing. Consenting to that list straight away is always accepted.
 8. A withdrawn rule, and every rule beneath it, never applies again. No id changes or is used again.
+9. Once a feature is forgotten, no stored case has it, and each keeps its other features, in their order. The stored cases are the approved ones, and the case that prompted each rule, withdrawn or not.
+10. Forgetting changes no rule's id, place, conditions or outcome.
 
 ## Other rules
 - If several exceptions to one rule apply, the oldest is followed.
@@ -32,5 +35,8 @@ None.
 - The order of my consent and any repeats in it don't matter. A case that moves to another rule but keeps its outcome needs none, and listing it is refused.
 - There's one order of approval across all rules, which a preview follows. A case keeps its place when it moves, or gets a new outcome by consent. Each rule lists, and corrections protect, the approved cases that end there now.
 - A rule always shows the case that prompted it, even if that case is no longer approved or no longer meets its conditions. That alone protects nothing.
+- Forgetting a name that no stored case has is refused, even if a condition has it.
+- Once a feature is forgotten, the shorter case is the stored one, in every list, offer, preview, refusal and saved file. It keeps its place in the order of approval, and may end at another rule with the same outcome. Of cases that become identical, only the oldest stays approved.
+- Forgetting acts on what's stored now. A case that I give later is taken as I give it, and I can then forget the feature again.
 - Saving and loading keep all of this, and loading fails if a file approves a case with an outcome that its rules don't give. In a file from before rules could be amended, the corrected cases count as oldest, in order, and then the other approvals as listed.
-- With 100,000 approved cases, a preview, an amendment or a withdrawal takes a few seconds at most, even if it changes them all. So does taking back a thousand approvals.
+- With 100,000 approved cases, a preview, an amendment or a withdrawal takes a few seconds at most, even if it changes them all. So does taking back a thousand approvals, or forgetting a feature.
