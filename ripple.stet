@@ -2,14 +2,14 @@
 
 pub module
 
-part revising, saving, old_files, proofs/approvals
+part revising, forgetting, saving, old_files, proofs/approvals
 
 // A release proves that no index is out of range.
 must only panic explicitly
 
 import json { Json }
 import ./model/case_set { CaseSet }
-import ./model/cases
+import ./model/cases { shortened }
 import ./model/ledger { Ledger }
 import ./model/offers { covers_differences, is_best_first, separating }
 import ./model/printing { label }
@@ -56,6 +56,8 @@ pub type Refusal =
   | withdrawn(RuleId)
   // No rule has this id.
   | no_such_rule(Int)
+  // No stored case has a feature with this name, so there's nothing to forget.
+  | no_such_feature(Text)
 
 pub Refusal is Shown {
   fn text(self) -> Text {
@@ -72,6 +74,7 @@ pub Refusal is Shown {
       :default_rule => "the default rule can't be amended or withdrawn"
       :withdrawn(id) => "rule {id} has been withdrawn"
       :no_such_rule(id) => "there's no rule {id}"
+      :no_such_feature(name) => "no stored case has the feature {label(name)}"
     }
   }
 }
@@ -88,12 +91,17 @@ pub type Rules { tree: Tree, approved: Ledger }
       id < @tree.rules.size
         and @tree.rules[id].parent == rule.parent
         and @tree.rules[id].outcome == rule.outcome
-        and identical(@tree.rules[id].cornerstone, rule.cornerstone)
         and (@tree.rules[id].is_withdrawn or not rule.is_withdrawn)
     }
   }
+  // Only forgetting a feature changes the case that prompted a rule.
+  claim every pub method except [forget] {
+    every id, rule in old @tree.rules {
+      id < @tree.rules.size and identical(@tree.rules[id].cornerstone, rule.cornerstone)
+    }
+  }
   // The approved cases only grow at the end, so they're listed oldest first.
-  claim every pub method except [take_back] {
+  claim every pub method except [take_back, forget] {
     (old self).approved_cases().size <= @approved_cases().size
       and identical(
         @approved_cases()[..(old self).approved_cases().size],
@@ -101,7 +109,7 @@ pub type Rules { tree: Tree, approved: Ledger }
       )
   }
   // No other call takes an approval away, and none changes its outcome without consent.
-  claim every pub method except [take_back, amend, withdraw] {
+  claim every pub method except [take_back, amend, withdraw, forget] {
     every case: Case {
       every outcome: Text {
         if (old self).is_approved(case, outcome) { @is_approved(case, outcome) }

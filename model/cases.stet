@@ -41,6 +41,11 @@ pub fn Case.of(features: [(Str, Value)]) -> Case fails RepeatedFeature {
   case
 }
 
+// Returns a case without the feature of this name, and with its others in their order.
+pub fn shortened(case: Case, name: Str) -> Case {
+  Case { features: case.features.filter((other, _) => other != name) }
+}
+
 // A feature that a case doesn't have passes only `missing`, and only a number passes a comparison.
 pub type Test =
   | equals(Value)

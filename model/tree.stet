@@ -1,6 +1,6 @@
 // The tree of rules and exceptions, and how a case finds its way through it.
 
-import ./cases { Case, Condition }
+import ./cases { Case, Condition, shortened }
 import ./printing { label }
 
 // Rules are numbered in the order that they were added. Rule 0 gives the default outcome.
@@ -244,6 +244,13 @@ pub fn Tree.withdraw(edit self, id: RuleId) {
     if @rules[later].parent is some(parent) and @rules[parent].is_withdrawn {
       @rules[later].is_withdrawn = true
     }
+  }
+}
+
+// Removes a feature from the case that prompted each rule.
+pub fn Tree.forget(edit self, name: Str) {
+  for edit rule in @rules {
+    if rule.cornerstone is some(case) { rule.cornerstone = shortened(case, name) }
   }
 }
 

@@ -26,6 +26,7 @@ fn printed_lines(text: Str) -> List<Text> {
     :not_met(Condition(text, :present)),
     :disturbs(approval),
     :not_a_change(approval),
+    :no_such_feature(text),
   ]
 
   var lines: List<Text> = [default_line, exception_line else panic("there are two rules")]
