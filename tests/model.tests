@@ -8,6 +8,7 @@ data ModelRule {
   above: List<Int>,
   conditions: List<Condition>,
   outcome: Text,
+  cornerstone: Case? = none,
   is_withdrawn: Bool = false,
 }
 
@@ -66,7 +67,7 @@ fn Model.correct(edit self, case: Case, outcome: Str, conditions: [Condition]) {
   }
 
   var trial = copy self
-  trial.rules.push(ModelRule { above: @path(case), conditions, outcome })
+  trial.rules.push(ModelRule { above: @path(case), conditions, outcome, cornerstone: case })
   for approval in @approvals {
     if trial.judge(approval.case) != approval.outcome { fail Refusal.disturbs(approval) }
   }
@@ -125,6 +126,32 @@ fn Model.revise(edit self, revision: Revision, consent: [Approval]) {
   }
 
   self = trial
+}
+
+fn without(case: Case, name: Str) -> Case {
+  var shorter = Case { features: Map() }
+  for other, value in case.features {
+    if other != name { shorter.features[other] = value }
+  }
+
+  shorter
+}
+
+fn Model.forget(edit self, name: Str) {
+  stored = @approvals.map(approval => approval.case) + @rules.filter_map(rule => rule.cornerstone)
+  if not stored.any(case => case.features.has(name)) { fail Refusal.no_such_feature(name) }
+
+  var approvals = List<Approval>()
+  for approval in @approvals {
+    case = without(approval.case, name)
+    if @judge(case) != approval.outcome { fail Refusal.disturbs(approval) }
+    approvals.push_unique(Approval { case, outcome: approval.outcome })
+  }
+
+  @approvals = approvals
+  for edit rule in @rules {
+    rule.cornerstone = rule.cornerstone.map(case => without(case, name))
+  }
 }
 
 // Lists the candidates in the order that NOTES.md gives for ties, and takes the best first.
@@ -324,18 +351,47 @@ fn revise(edit rules: Rules, edit model: Model, edit rng: random.Rng) {
   expect_same_rules(rules, model)
 }
 
+// Tries to forget a feature. The expert often takes back the case that's in the way and tries
+// again, or it would seldom be accepted once a few rules test that feature.
+fn forget(edit rules: Rules, edit model: Model, edit rng: random.Rng) {
+  name = names[rng.below(names.size)]
+  loop {
+    before = copy rules
+    refusal = refusal_of(() => rules.forget(name))
+    expect refusal == refusal_of(() => model.forget(name))
+    expect refusal is none or rules == before
+    expect_same_rules(rules, model)
+
+    some(:disturbs(shown)) = refusal else return
+    if rng.below(8) == 0 { return }
+    rules.take_back(shown.case)
+    model.take_back(shown.case)
+  }
+}
+
+// Cases are compared as they're printed, since `==` ignores the order of their features.
 fn expect_same_rules(rules: Rules, model: Model) {
   expect "{rules}" == model.outline()
   expect rules.all().size == model.rules.size
   spots = model.approvals.map(approval => (model.spot(approval.case), approval.case))
   for id, rule in model.rules {
     expect rules.all()[id].is_withdrawn == rule.is_withdrawn
-    expect rules.approved_at(id) == spots.filter(each => each.0 == id).map(each => each.1)
+    expect rules.all()[id].conditions == rule.conditions
+    expect rules.all()[id].cornerstone.map(case => "{case}")
+      == rule.cornerstone.map(case => "{case}")
+    approved = spots.filter(each => each.0 == id).map(each => each.1)
+    expect rules.approved_at(id) == approved and "{rules.approved_at(id)}" == "{approved}"
   }
 }
 
 // Takes the same steps in the package and in the model, and returns how many rules they grew.
-fn compare_session(seed: u64, step_count: Size, reloads: Bool, changes_mind: Bool = false) -> Size {
+fn compare_session(
+  seed: u64,
+  step_count: Size,
+  reloads: Bool,
+  changes_mind: Bool = false,
+  forgets: Bool = false,
+) -> Size {
   var rng = random.new(seed)
   var rules = Rules("red")
   var model = Model { rules: [ModelRule { above: [], conditions: [], outcome: "red" }] }
@@ -343,6 +399,7 @@ fn compare_session(seed: u64, step_count: Size, reloads: Bool, changes_mind: Boo
     teach(edit rules, edit model, edit rng)
     if changes_mind and rng.below(6) == 0 { take_back(edit rules, edit model, edit rng) }
     if changes_mind and rng.below(4) == 0 { revise(edit rules, edit model, edit rng) }
+    if forgets and rng.below(12) == 0 { forget(edit rules, edit model, edit rng) }
     if reloads { rules = Rules.from_json(rules.to_json()) }
     expect model.approvals.all(approval => rules.judge(approval.case) == approval.outcome)
     unseen = draw_case(edit rng)
@@ -363,8 +420,17 @@ test "so does one in which the expert changes their mind" {
   expect compare_session(u64(each(0..40)), 150, reloads: false, changes_mind: true) > 5
 }
 
+test "so does one in which they also forget features" {
+  seed = u64(each(0..40))
+  expect compare_session(seed, 150, reloads: false, changes_mind: true, forgets: true) > 5
+}
+
 // `==` ignores the order of a case's features, which the offers go by, so reading back equal rules
 // isn't enough.
 test "a session that's saved and loaded after each step agrees with the model" (seed: u64) {
   _ = compare_session(seed, 25, reloads: true, changes_mind: each(false, true))
+}
+
+test "so does one that forgets features between saves" (seed: u64) {
+  _ = compare_session(seed, 25, reloads: true, changes_mind: true, forgets: true)
 }
