@@ -8,11 +8,18 @@ part of ripple
 pub fn Rules.forget(edit self, name: Str) fails Refusal {
   if not @stores(name) { fail :no_such_feature(name) }
 
+  watches = @tree.watches(name)
   var approved = Ledger(@tree.rules.size)
   for at, case in take @approved.oldest_first() {
     shorter = shortened(case, name)
-    spot = @tree.last_rule(shorter)
-    outcome = @tree.rules[@approved.spots[at]].outcome
+    was = @approved.spots[at]
+    spot = if case.features.has(name) {
+      @tree.spot_without(name, watches, was, shorter)
+    } else {
+      was
+    }
+
+    outcome = @tree.rules[was].outcome
     if @tree.rules[spot].outcome != outcome { fail :disturbs(Approval { case, outcome }) }
     approved.add(spot, shorter)
   }

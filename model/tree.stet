@@ -19,6 +19,12 @@ pub data Rule {
 
 fn Rule.applies_to(self, case: Case) -> Bool { not @is_withdrawn and case.meets_all(@conditions) }
 
+fn Rule.tests(self, name: Str) -> Bool { @conditions.any(condition => condition.feature == name) }
+
+fn Rule.asks_to_lack(self, name: Str) -> Bool {
+  @conditions.any(condition => condition.feature == name and condition.test is :missing)
+}
+
 // `exceptions[id]` lists the rules whose parent is `id`, oldest first. Both lists are flat, so a
 // tree of any depth can be walked, copied and saved without recursion.
 pub type Tree { pub readonly rules: List<Rule>, pub readonly exceptions: List<List<RuleId>> }
@@ -190,6 +196,46 @@ fn Tree.ancestors_among(self, count: Size) -> List<RuleId> {
   }
 
   ancestors
+}
+
+// What to look at, for a case that passes through one rule, when the case loses a feature.
+pub data Watch {
+  // The rule's exceptions that ask for the feature to be missing. No others can gain the case.
+  lacking: List<RuleId>,
+  // The nearest rule above it that tests the feature, or has such an exception.
+  above: RuleId?,
+}
+
+// Returns a Watch for each rule.
+pub fn Tree.watches(self, name: Str) -> List<Watch> {
+  var watches = List<Watch>()
+  for id, rule in @rules {
+    lacking = @exceptions[id].filter(exception => @rules[exception].asks_to_lack(name))
+    var above = rule.parent
+    if above is some(parent)
+        and not @rules[parent].tests(name)
+        and watches[parent].lacking.is_empty() {
+      above = watches[parent].above
+    }
+
+    watches.push(Watch { lacking, above })
+  }
+
+  watches
+}
+
+// Returns where a case that ended at `spot` ends once it's `shorter` by a feature. It's judged
+// again only if a rule on its way tests that feature, or has an exception that lacking it
+// satisfies.
+pub fn Tree.spot_without(self, name: Str, watches: [Watch], spot: RuleId, shorter: Case) -> RuleId {
+  var at = spot
+  loop {
+    if @rules[at].tests(name) or watches[at].lacking.any(id => @rules[id].applies_to(shorter)) {
+      return @last_rule(shorter)
+    }
+
+    at = watches[at].above else return spot
+  }
 }
 
 // Adds an exception to the rule `parent`, after those that it already has.
