@@ -13,7 +13,7 @@ import ./model/cases { shortened }
 import ./model/ledger { Ledger }
 import ./model/offers { covers_differences, is_best_first, separating }
 import ./model/printing { label }
-import ./model/tree { Tree, amended, outcome_by, withdrawn }
+import ./model/tree { Tree, amended, forgotten, outcome_by, withdrawn }
 
 pub type Number = cases.Number
 pub type Value = cases.Value

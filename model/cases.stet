@@ -43,6 +43,15 @@ pub fn Case.of(features: [(Str, Value)]) -> Case fails RepeatedFeature {
 
 // Returns a case without the feature of this name, and with its others in their order.
 pub fn shortened(case: Case, name: Str) -> Case {
+  claim identical(
+    result.features.entry_list(),
+    case.features.entry_list().filter(feature => feature.key != name),
+  )
+  claim not result.features.has(name)
+  claim every other: Text {
+    other == name or identical(result.features.get(other), case.features.get(other))
+  }
+
   Case { features: case.features.filter((other, _) => other != name) }
 }
 

@@ -136,6 +136,39 @@ pub fn Ledger.oldest_first(self) -> List<Case> {
   cases
 }
 
+// Whether any of the cases has this feature.
+pub fn Ledger.has_feature(self, name: Str) -> Bool {
+  claim result == any case in @cases() { case.features.has(name) }
+
+  prove every id, set in @at_rule {
+    (any case in set.cases { case.features.has(name) })
+      == any at, case in @history { case.features.has(name) and @spots[at] == id }
+  } by {
+    kept_features(@history, @spots, id, name)
+  }
+
+  prove every at, case in @history {
+    if case.features.has(name) {
+      @at_rule[@spots[at]].cases.any(other => other.features.has(name))
+    }
+  } by {
+    kept_features(@history, @spots, @spots[at], name)
+  }
+
+  @at_rule.any(set => set.cases.any(case => case.features.has(name)))
+}
+
+proof fn kept_features(cases: [Case], spots: [RuleId], id: Int, name: Str) {
+  require cases.size == spots.size
+  claim (any case in kept_at(cases, spots, id) { case.features.has(name) })
+    == any at, case in cases { case.features.has(name) and spots[at] == id }
+  decreases cases.size
+
+  if cases.size > 0 {
+    kept_features(cases[..cases.size - 1], spots[..spots.size - 1], id, name)
+  }
+}
+
 // A rule has a case exactly when that's the case's spot.
 pub proof fn kept_cases(cases: [Case], spots: [RuleId], id: Int, case: Case) {
   require cases.size == spots.size

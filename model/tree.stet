@@ -83,6 +83,14 @@ pub spec fn withdrawn(rules: [Rule], id: Int) -> [Rule] {
   })
 }
 
+// The same rules, without a feature in the cases that prompted them.
+pub spec fn forgotten(rules: [Rule], name: Str) -> [Rule] {
+  rules.map(rule => Rule {
+    ..rule,
+    cornerstone: rule.cornerstone.map(case => shortened(case, name)),
+  })
+}
+
 // Whether a rule is `top`, or is beneath it.
 pub spec fn is_within(rules: [Rule], id: Int, top: Int) -> Bool {
   claim if result { id >= top }
@@ -206,10 +214,46 @@ pub data Watch {
   above: RuleId?,
 }
 
+// Whether these have every exception and every rule above that could move a case.
+pub spec fn are_watches(watches: [Watch], rules: [Rule], name: Str) -> Bool {
+  watches.size <= rules.size and every id, watch in watches {
+    (every exception in watch.lacking { exception < rules.size })
+      and (every exception, rule in rules {
+        if rule.parent == id and rule.asks_to_lack(name) { watch.lacking.has(exception) }
+      })
+      and (if watch.above is some(above) { above < id })
+      and every shorter: Case {
+        if is_undisturbed(rules, name, shorter, watch.above) {
+          is_undisturbed(rules, name, shorter, rules[id].parent)
+        }
+      }
+  }
+}
+
+// Whether no rule on the way to `last` tests the feature, or has an exception that asks for it to
+// be missing and applies to `shorter`.
+pub spec fn is_undisturbed(rules: [Rule], name: Str, shorter: Case, last: RuleId?) -> Bool {
+  decreases if last is some(id) { id + 1 } else { 0 }
+
+  id = last else return true
+  rule = rules.get(id) else return false
+  not rule.tests(name)
+    and (every other in rules {
+      not (other.parent == id and other.asks_to_lack(name) and other.applies_to(shorter))
+    })
+    and if rule.parent is some(parent) {
+      parent < id and is_undisturbed(rules, name, shorter, parent)
+    }
+}
+
 // Returns a Watch for each rule.
 pub fn Tree.watches(self, name: Str) -> List<Watch> {
+  claim result.size == @rules.size and are_watches(result, @rules, name)
+
   var watches = List<Watch>()
   for id, rule in @rules {
+    invariant watches.size == id and are_watches(watches, @rules, name)
+
     lacking = @exceptions[id].filter(exception => @rules[exception].asks_to_lack(name))
     var above = rule.parent
     if above is some(parent)
@@ -228,8 +272,33 @@ pub fn Tree.watches(self, name: Str) -> List<Watch> {
 // again only if a rule on its way tests that feature, or has an exception that lacking it
 // satisfies.
 pub fn Tree.spot_without(self, name: Str, watches: [Watch], spot: RuleId, shorter: Case) -> RuleId {
+  proved require spot < @rules.size == watches.size and are_watches(watches, @rules, name)
+  claim result < @rules.size
+  claim every case: Case {
+    if @end(case) == spot and identical(shorter, shortened(case, name)) { result == @end(shorter) }
+  }
+
+  claim terminates
+
+  prove every case: Case {
+    if @end(case) == spot
+        and identical(shorter, shortened(case, name))
+        and is_undisturbed(@rules, name, shorter, spot) {
+      @end(shorter) == spot
+    }
+  } by {
+    undisturbed_case_stays(@rules, name, @rules.size, case)
+  }
+
   var at = spot
   loop {
+    invariant at < @rules.size
+    invariant if is_undisturbed(@rules, name, shorter, at) {
+      is_undisturbed(@rules, name, shorter, spot)
+    }
+
+    decreases at
+
     if @rules[at].tests(name) or watches[at].lacking.any(id => @rules[id].applies_to(shorter)) {
       return @last_rule(shorter)
     }
@@ -295,6 +364,8 @@ pub fn Tree.withdraw(edit self, id: RuleId) {
 
 // Removes a feature from the case that prompted each rule.
 pub fn Tree.forget(edit self, name: Str) {
+  claim identical(@rules, forgotten(old @rules, name))
+
   for edit rule in @rules {
     if rule.cornerstone is some(case) { rule.cornerstone = shortened(case, name) }
   }
@@ -415,6 +486,27 @@ proof fn revision_is_local(before: [Rule], after: [Rule], id: Int, count: Int, c
   decreases max(count, 0)
 
   if count > 1 { revision_is_local(before, after, id, count - 1, case) }
+}
+
+proof fn undisturbed_case_stays(rules: [Rule], name: Str, count: Int, case: Case) {
+  spec shorter = shortened(case, name)
+
+  require count <= rules.size
+  require is_undisturbed(rules, name, shorter, end_among(rules, count, case))
+
+  claim end_among(rules, count, shorter) == end_among(rules, count, case)
+
+  decreases max(count, 0)
+
+  if count > 1 { undisturbed_case_stays(rules, name, count - 1, case) }
+}
+
+// The case that prompted a rule plays no part in judging.
+pub proof fn forgetting_moves_nothing(rules: [Rule], name: Str, count: Int, case: Case) {
+  claim end_among(forgotten(rules, name), count, case) == end_among(rules, count, case)
+  decreases max(count, 0)
+
+  if count > 1 { forgetting_moves_nothing(rules, name, count - 1, case) }
 }
 
 pub proof fn end_is_reached(rules: [Rule], count: Int, case: Case) {
