@@ -66,10 +66,10 @@ pub fn Rules.forget(edit self, name: Str) fails Refusal {
   approved = @approved_without(name)
 
   proof merged_cases(@approved_cases(), name)
+
+  // The case that prompted a rule plays no part in judging.
   prove every case: Case {
     tree.end_among(forgotten(@all(), name), @all().size, case) == @spot(case)
-  } by {
-    tree.forgetting_moves_nothing(@all(), name, @all().size, case)
   }
 
   @tree.forget(name)
@@ -142,8 +142,5 @@ proof fn merged_cases(all: [Case], name: Str) {
 
   decreases all.size
 
-  if all.size > 0 {
-    merged_cases(all[..all.size - 1], name)
-    cases.identical_to(shortened(all[all.size - 1], name))
-  }
+  if all.size > 0 { merged_cases(all[..all.size - 1], name) }
 }

@@ -151,8 +151,6 @@ pub fn Ledger.has_feature(self, name: Str) -> Bool {
     if case.features.has(name) {
       @at_rule[@spots[at]].cases.any(other => other.features.has(name))
     }
-  } by {
-    kept_features(@history, @spots, @spots[at], name)
   }
 
   @at_rule.any(set => set.cases.any(case => case.features.has(name)))

@@ -501,14 +501,6 @@ proof fn undisturbed_case_stays(rules: [Rule], name: Str, count: Int, case: Case
   if count > 1 { undisturbed_case_stays(rules, name, count - 1, case) }
 }
 
-// The case that prompted a rule plays no part in judging.
-pub proof fn forgetting_moves_nothing(rules: [Rule], name: Str, count: Int, case: Case) {
-  claim end_among(forgotten(rules, name), count, case) == end_among(rules, count, case)
-  decreases max(count, 0)
-
-  if count > 1 { forgetting_moves_nothing(rules, name, count - 1, case) }
-}
-
 pub proof fn end_is_reached(rules: [Rule], count: Int, case: Case) {
   claim reaches(rules, case, end_among(rules, count, case))
   decreases max(count, 0)
