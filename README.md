@@ -44,6 +44,8 @@ The expert can change their mind too. An approved case keeps its outcome until t
   rules.amend(1, lighter, changes.map(change => change.consent()))
 ```
 
+Before the saved rules go to someone else, `rules.forget("record")` removes a feature from the approved cases and from the case that prompted each rule. **It changes no condition,** so one such as `record = "R-102"` is still saved, even in a withdrawn rule. Look for those in `all()`, since the outline leaves out withdrawn rules. Amend such a rule rather than withdraw it, because a withdrawn rule can't be amended.
+
 ## Calls
 | Call | What it does |
 |-|-|
@@ -57,6 +59,7 @@ The expert can change their mind too. An approved case keeps its outcome until t
 | `amend(id, conditions, consent)` | Gives an exception new conditions. It keeps its id, outcome, exceptions and place. |
 | `withdraw(id, consent)` | Stops an exception and all beneath it from applying, for good. |
 | `preview_amendment(id, conditions)`, `preview_withdrawal(id)` | Return a `Change` for each approved case whose outcome would change, oldest approval first. |
+| `forget(name)` | Removes a feature from every stored case, unless that would change an approved outcome. Approved cases that become identical count as one, in the oldest one's place. A case that's given later is taken as it is. |
 | `all()`, `approved_at(id)` | Return the rules, each with its `parent`, the `cornerstone` case that prompted it and whether it `is_withdrawn`, and the approved cases that end at one now. |
 | `"{rules}"` | Prints the tree as an outline, without the withdrawn rules. |
 | `to_json()`, `Rules.from_json(text)` | Save and load. Loading fails if a file approves a case with an outcome that its rules don't give, or has an exception that no call could have made. |
@@ -73,7 +76,7 @@ A call that's refused fails with a `Refusal`:
 
 | Refusal | Why |
 |-|-|
-| `:disturbs(approval)` | This approved case would lose its outcome. For a correction, add another condition or pick a different one. For an amendment or a withdrawal, the consent lacks this case's change. |
+| `:disturbs(approval)` | This approved case would lose its outcome. For a correction, add another condition or pick a different one. For an amendment or a withdrawal, the consent lacks this case's change. For `forget`, the case would get another outcome without the feature, so first change that rule or take the case back. |
 | `:conflict(approval)` | An identical case is approved with another outcome. Give the new case a feature that tells them apart. |
 | `:misjudged(outcome)` | The rules give another outcome, so call `correct`. |
 | `:already_right` | There's nothing to correct, so call `approve`. |
@@ -81,16 +84,19 @@ A call that's refused fails with a `Refusal`:
 | `:not_approved` | No identical case is approved, so there's nothing to take back. |
 | `:default_rule`, `:withdrawn(id)`, `:no_such_rule(id)` | The id isn't that of an exception that can be amended or withdrawn. |
 | `:not_a_change(approval)` | The consent lists this change, which wouldn't be made. |
+| `:no_such_feature(name)` | No stored case has this feature, so there's nothing to forget. |
 
 Judging looks only at the exceptions along one path. Approving, whether or not it's refused, doesn't slow down as more cases are approved. Offering and correcting look at each approved case at one rule. With 100,000 cases of 20 features at one rule, approving them all takes about 0.15 s, and offering and correcting there about 0.5 s.
 
 With as many cases, a preview takes about 0.3 s, an amendment or a withdrawal that changes them all 0.7 s, and taking back a thousand 0.6 s. The first three copy the approved cases, up to three times, and judge again each one that moves. So they take longer if many cases have to get past many rules: about 3.5 s for 100,000 cases and 5,000 rules.
 
+Forgetting a feature of 100,000 cases takes about 0.4 s, even with 5,000 rules. A case is judged again only if a rule on its way tests that feature, or has an exception that asks for it to be missing and would now apply. If that's true of them all, and each has to get past 5,000 rules, it takes about 8 s.
+
 ## What's proved
 `stet prove --list-claims` lists the claims behind these.
 
 **Approvals**
-- An approved case has the outcome that it was approved with, and keeps both until it's taken back or the expert consents to that very change.
+- An approved case has the outcome that it was approved with, and keeps both until it's taken back or the expert consents to that very change. When a feature is forgotten, the shorter case takes over both.
 - New rules have no approved cases, and `approve` and `correct` approve only the case that they're given.
 - Identical cases are never approved with different outcomes.
 - An approval is accepted exactly when the rules give that outcome. It changes no rule, and approving a case again changes nothing at all.
@@ -104,9 +110,14 @@ With as many cases, a preview takes about 0.3 s, an amendment or a withdrawal th
 - A refusal by `approve`, `offers` or `correct` changes nothing, and its reason is true, as the table above gives it.
 
 **Amending and withdrawing**
-- An amendment changes only that rule's conditions, and a withdrawal only marks that rule and all beneath it. No call removes a rule, changes its parent, outcome or case, or undoes a withdrawal.
+- An amendment changes only that rule's conditions, and a withdrawal only marks that rule and all beneath it. No call removes a rule, changes its parent or outcome, or undoes a withdrawal, and only `forget` changes its case.
 - A preview lists exactly the approved cases whose outcome would change, oldest first, with both outcomes. Consenting to that list straight away is always accepted.
 - Each is accepted exactly when none of the reasons in NOTES.md applies. A refusal gives the first that does, with the oldest case that lacks consent or the first change that wouldn't be made, and changes nothing.
+
+**Forgetting**
+- Afterward no stored case has the feature, and each keeps its other features, in their order. Nothing else about a rule changes, and any given case is judged as it was.
+- Each approved case is replaced by its shorter form, with the same outcome and in the same order. Of those that become identical, the oldest is kept. No other case is approved.
+- It's accepted exactly when a stored case has the feature and no approved case would get another outcome without it. A refusal says which of those fails, shows the oldest such case with its approved outcome, and changes nothing.
 
 **Offers**
 - Each offer is true of the case, has the right count, and rules out an approved case if that spot has any. It `is_enough` exactly when it would be accepted alone. Those that rule out the most come first.
@@ -127,7 +138,7 @@ The proofs rest on the claims of Stet's own libraries, and are about calls that 
 - The form of each offer, such as `>=` and `<=` for a number, the order of offers that tie, that none is repeated, and that every feature is offered where nothing is approved yet.
 - Printing, including the refusals' messages, that the outline leaves out withdrawn rules, that no name, text or outcome can break a line, and that printing the outline ends.
 
-tests/model.tests compares whole sessions with a plain model, with and without saving and loading between the steps. test/large.stet runs 100,000 cases and times changing them all, and test/growth.stet checks which calls keep their speed as cases are approved.
+tests/model.tests compares whole sessions with a plain model, with and without saving and loading between the steps. test/large.stet runs 100,000 cases and times changing them all and forgetting a feature, and test/growth.stet checks which calls keep their speed as cases are approved.
 
 ## What's checked at run time
 No index in the package can be out of range, which is proved. A panic checks that the id given to `approved_at` is a rule's, that a number given as a `Number` is finite, that a number which is being saved prints as valid JSON, and that no count overflows. A few more check the package's own bookkeeping, such as that every exception has a parent.
