@@ -138,7 +138,7 @@ The proofs rest on the claims of Stet's own libraries, and are about calls that 
 - The form of each offer, such as `>=` and `<=` for a number, the order of offers that tie, that none is repeated, and that every feature is offered where nothing is approved yet.
 - Printing, including the refusals' messages, that the outline leaves out withdrawn rules, that no name, text or outcome can break a line, and that printing the outline ends.
 
-tests/model.tests compares whole sessions with a plain model, with and without saving and loading between the steps. test/large.stet runs 100,000 cases and times changing them all and forgetting a feature, and test/growth.stet checks which calls keep their speed as cases are approved.
+tests/model.tests compares whole sessions with a plain model, with and without saving and loading between the steps. test/large.stet runs 100,000 cases and times changing them all, test/forget_large.stet times forgetting a feature of as many, and test/growth.stet checks which calls keep their speed as cases are approved.
 
 ## What's checked at run time
 No index in the package can be out of range, which is proved. A panic checks that the id given to `approved_at` is a rule's, that a number given as a `Number` is finite, that a number which is being saved prints as valid JSON, and that no count overflows. A few more check the package's own bookkeeping, such as that every exception has a parent.

@@ -109,36 +109,6 @@ fn withdraw_from_wide_tree() {
   if rules.approved_at(0).size != case_count { panic("the cases didn't all move") }
 }
 
-// Each case has its own record number, and takes long to judge: it passes through every rule of a
-// deep tree, or has to try every rule of a wide one. The oldest rule tests a record number too.
-fn forget_in_large_tree(cases: [Case], is_deep: Bool) {
-  var rules = Rules("usual")
-  odd = Case.of([("record", :text("odd"))])
-  _ = rules.correct(odd, "odd", [Condition("record", :equals(:text("odd")))])
-  rules.take_back(odd)
-  for n in 1..=rule_count {
-    case = Case.of([("n", :number(F64(n)))])
-    test: Test = if is_deep { :at_least(F64(n)) } else { :equals(:number(F64(n))) }
-    _ = rules.correct(case, "{n}", [Condition("n", test)])
-  }
-
-  (spot, outcome) = if is_deep { (rule_count + 1, "{rule_count}") } else { (0, "usual") }
-  var expected = copy rules.approved_at(spot)
-  for at, case in cases {
-    var given = copy case
-    if is_deep { given.features["n"] = :number(F64(rule_count)) }
-    expected.push(copy given)
-    given.features["record"] = :text("R-{at}")
-    rules.approve(given, outcome)
-  }
-
-  limited(
-    "forget a feature in a {if is_deep { "deep" } else { "wide" }} tree",
-    () => rules.forget("record"),
-  )
-  if rules.approved_at(spot) != expected { panic("the cases weren't all shortened, in order") }
-}
-
 fn main() {
   timed("grow, print and reload a deep tree", () => grow_one_way(is_deep: true))
   timed("grow, print and reload a wide tree", () => grow_one_way(is_deep: false))
@@ -148,8 +118,6 @@ fn main() {
   for _ in 0..case_count { cases.push(draw_case(edit rng)) }
 
   change_every_case(cases)
-  forget_in_large_tree(cases, is_deep: true)
-  forget_in_large_tree(cases, is_deep: false)
 
   var crowded = Rules("usual")
   timed("approve all at one rule", () => for case in cases { crowded.approve(case, "usual") })
