@@ -90,7 +90,7 @@ Judging looks only at the exceptions along one path. Approving, whether or not i
 
 With as many cases, a preview takes about 0.3 s, an amendment or a withdrawal that changes them all 0.7 s, and taking back a thousand 0.6 s. The first three copy the approved cases, up to three times, and judge again each one that moves. So they take longer if many cases have to get past many rules: about 3.5 s for 100,000 cases and 5,000 rules.
 
-Forgetting a feature of 100,000 cases takes about 0.4 s, even with 5,000 rules. A case is judged again only if a rule on its way tests that feature, or has an exception that asks for it to be missing and would now apply. If that's true of them all, and each has to get past 5,000 rules, it takes about 8 s.
+Forgetting a feature of 100,000 cases takes under a second, even with 5,000 rules. A case is judged again only if a rule on its way tests that feature, or has an exception that asks for it to be missing and would now apply. If that's true of them all, and each has to get past 5,000 rules, it takes about 8 s.
 
 ## What's proved
 `stet prove --list-claims` lists the claims behind these.
