@@ -93,11 +93,11 @@ With as many cases, a preview takes about 0.3 s, an amendment or a withdrawal th
 Forgetting a feature of 100,000 cases takes under a second, even with 5,000 rules. A case is judged again only if a rule on its way tests that feature, or has an exception that asks for it to be missing and would now apply. If that's true of them all, and each has to get past 5,000 rules, it takes about 8 s.
 
 ## What's proved
-`stet prove --list-claims` lists the claims behind these.
+`stet prove --list-claims` lists the claims behind these. Cases are identical if they have the same features with the same values, in any order. A case's spot is the rule where its reasoning ends.
 
 **Approvals**
-- An approved case has the outcome that it was approved with, and keeps both until it's taken back or the expert consents to that very change. When a feature is forgotten, the shorter case takes over both.
-- New rules have no approved cases, and `approve` and `correct` approve only the case that they're given.
+- An approved case keeps its approval and its outcome until it's taken back or the expert consents to that very change. When one of its features is forgotten, both pass to the shorter case. The original is then no longer protected, so a later rule that tests that feature can change its outcome.
+- `Rules(default_outcome)` starts with no approved case. `approve` and `correct` approve only the case that they're given.
 - Identical cases are never approved with different outcomes.
 - An approval is accepted exactly when the rules give that outcome. It changes no rule, and approving a case again changes nothing at all.
 - `approved_at` lists each approved case that ends at that rule once, oldest first. There's one order across all rules. A newly approved case comes last, and no call reorders the others.
@@ -110,26 +110,32 @@ Forgetting a feature of 100,000 cases takes under a second, even with 5,000 rule
 - A refusal by `approve`, `offers` or `correct` changes nothing, and its reason is true, as the table above gives it.
 
 **Amending and withdrawing**
-- An amendment changes only that rule's conditions, and a withdrawal only marks that rule and all beneath it. No call removes a rule, changes its parent or outcome, or undoes a withdrawal, and only `forget` changes its case.
+- An amendment changes only that rule's conditions, and a withdrawal only marks that rule and all beneath it. No call removes a rule, changes its parent or outcome, or undoes a withdrawal, and only `forget` changes the case that prompted it.
 - A preview lists exactly the approved cases whose outcome would change, oldest first, with both outcomes. Consenting to that list straight away is always accepted.
-- Each is accepted exactly when none of the reasons in NOTES.md applies. A refusal gives the first that does, with the oldest case that lacks consent or the first change that wouldn't be made, and changes nothing.
+- An amendment or a withdrawal is accepted exactly when the id is that of an exception which isn't withdrawn, an amendment has a condition, every change has consent, and the consent lists nothing else.
+- A refusal gives the first of those that fails, and changes nothing. If it's about consent, it shows the oldest case that lacks it, or else the first listed change that wouldn't be made.
 
 **Forgetting**
-- Afterward no stored case has the feature, and each keeps its other features, in their order. Nothing else about a rule changes, and any given case is judged as it was.
+- The feature is removed from every approved case, and from the case that prompted each rule. Each keeps its other features, in their order.
+- Nothing else about a rule changes, so `judge` gives the same case the same outcome as before. A condition that tests the feature still holds its name and any value, and is still saved.
 - Each approved case is replaced by its shorter form, with the same outcome and in the same order. Of those that become identical, the oldest is kept. No other case is approved.
 - It's accepted exactly when a stored case has the feature and no approved case would get another outcome without it. A refusal says which of those fails, shows the oldest such case with its approved outcome, and changes nothing.
 
 **Offers**
-- Each offer is true of the case, has the right count, and rules out an approved case if that spot has any. It `is_enough` exactly when it would be accepted alone. Those that rule out the most come first.
-- Each feature in which an approved case at that spot differs has an offer that rules that case out.
+- Each offer is true of the case, and `rules_out` counts the approved cases at that spot that don't meet it. That's at least one, if the spot has any. It `is_enough` exactly when it would be accepted alone. Those that rule out the most come first.
+- If an approved case at that spot differs from the misjudged one in a feature, an offer on that feature rules it out.
 - If there are any offers, all of them together are accepted. There are none only if the case has no features and ends at a rule with no approved case. Then any `:missing` condition is accepted.
 
 **Judging**
-- Each test, such as `:below`, means what `Condition.is_true_of` in model/cases.stet says. `Case.of` keeps exactly the features that it's given, and fails only on a repeated name.
+- Each test, such as `:below`, means what `Condition.is_true_of` in model/cases.stet says. `Case.of` keeps exactly the names and values that it's given, and fails only on a repeated name. That it keeps their order is only tested.
 - The oldest exception that applies is followed. `explain` gives the path from the default to the rule that decided, and the case meets every condition on it. No rule on it is withdrawn.
 
 **Saving**
-- The decisions that are saved always load again, as the same rules with the same approvals in the same order. Any other list of decisions that loads gives just the exceptions and approvals that it lists. The older form loads as the rules that it describes, provided that each corrected case ends at its own rule, as it always did. Writing the decisions as JSON and reading them back is only tested.
+
+Saving lists the default outcome, the exceptions and the approvals, and writes that list as JSON. What's proved is about the list. Writing and reading the JSON are only tested, and so is what the saved text has in it.
+- A saved list always loads again, as the same rules with the same approvals in the same order.
+- Any other list that loads gives just the exceptions and approvals that it has.
+- A list in the older form loads as the rules that it was saved from, provided that each corrected case ends at its own rule, as it always did.
 
 The proofs rest on the claims of Stet's own libraries, and are about calls that return. Memory and time aren't covered.
 
