@@ -1,21 +1,18 @@
 #!/bin/sh
-# Releases a program that imports the package. Its release proves some of the package's claims
-# again, and can fail on one that the package's own proof accepts.
+# Releases programs that import the package. A release proves some of the package's claims again,
+# depending on the calls that it makes, and can fail on one that the package's own proof accepts.
 
 set -eu
 . test/support/caller.sh
 
-saved=$(release_and_run <<'END'
-import local/ripple { Case, Rules }
+release 'rules.approve(case, "normal")
+rules.forget("record")
+Console.print(rules.to_json())'
+[ "$(out/main)" = '{"default_outcome":"normal","exceptions":[],"approvals":[{"case":{"tsh":2},"outcome":"normal"}]}' ]
 
-fn main() {
-  var rules = Rules("normal")
-  rules.approve(Case.of([("record", :text("R-101")), ("tsh", :number(2.0))]), "normal")
-  rules.forget("record")
-  Console.print(rules.to_json())
-}
-END
-)
+for name in $(sed -n 's/^pub fn Rules\.\([a-z_]*\).*/\1/p' "$package"/*.stet | grep -vx new); do
+  printf '%s\n' "$calls" | grep -q "\.$name(" || { echo "no program calls $name"; exit 1; }
+done
 
-echo "$saved"
-[ "$saved" = '{"default_outcome":"normal","exceptions":[],"approvals":[{"case":{"tsh":2},"outcome":"normal"}]}' ]
+release "$calls"
+out/main
