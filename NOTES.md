@@ -15,6 +15,7 @@
 8. A withdrawn rule, and every rule beneath it, never applies again. No id changes or is used again.
 9. Once a feature is forgotten, no stored case has it, and each keeps its other features, in their order. The stored cases are the approved ones, and the case that prompted each rule, withdrawn or not.
 10. Forgetting changes no rule's id, place, conditions or outcome.
+11. A program that imports the package can be released, whichever of its calls it makes.
 
 ## Other rules
 - If several exceptions to one rule apply, the oldest is followed.

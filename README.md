@@ -143,6 +143,7 @@ The proofs rest on the claims of Stet's own libraries, and are about calls that 
 - The JSON of saved rules, cases and conditions, the order of the approved cases after loading an older file, and which decision a refused file is blamed on.
 - The form of each offer, such as `>=` and `<=` for a number, the order of offers that tie, that none is repeated, and that every feature is offered where nothing is approved yet.
 - Printing, including the refusals' messages, that the outline leaves out withdrawn rules, that no name, text or outcome can break a line, and that printing the outline ends.
+- That a program which imports the package can be released. test/release.sh releases one that makes every call, and slow/release_each_call.sh releases one for each call by itself.
 
 tests/model.tests compares whole sessions with a plain model, with and without saving and loading between the steps. test/large.stet runs 100,000 cases and times changing them all, test/forget_large.stet times forgetting a feature of as many, and test/growth.stet checks which calls keep their speed as cases are approved.
 

@@ -22,6 +22,9 @@ pub spec fn needs(rules: [Rule], case: Case, name: Str) -> Bool {
 
 // The same cases without a feature, and with only the first of those that are then identical.
 pub spec fn merged(cases: [Case], name: Str) -> [Case] {
+  // Every real name fits. An importer's release doesn't infer that through a recursion.
+  require name.size <= Size.max_items()
+
   case = cases.last() else return []
   earlier = merged(cases[..cases.size - 1], name)
   shorter = shortened(case, name)
@@ -133,6 +136,8 @@ fn Rules.approved_without(self, name: Str) -> Ledger fails Refusal {
 
 proof fn merged_cases(all: [Case], name: Str) {
   spec rest = merged(all, name)
+
+  require name.size <= Size.max_items()
 
   claim every at, case in rest { not rest[..at].has(case) }
   claim every case in all { rest.has(shortened(case, name)) }

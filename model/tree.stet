@@ -233,6 +233,8 @@ pub spec fn are_watches(watches: [Watch], rules: [Rule], name: Str) -> Bool {
 // Whether no rule on the way to `last` tests the feature, or has an exception that asks for it to
 // be missing and applies to `shorter`.
 pub spec fn is_undisturbed(rules: [Rule], name: Str, shorter: Case, last: RuleId?) -> Bool {
+  // Every real name fits. An importer's release doesn't infer that through a recursion.
+  require name.size <= Size.max_items()
   decreases if last is some(id) { id + 1 } else { 0 }
 
   id = last else return true
@@ -491,7 +493,7 @@ proof fn revision_is_local(before: [Rule], after: [Rule], id: Int, count: Int, c
 proof fn undisturbed_case_stays(rules: [Rule], name: Str, count: Int, case: Case) {
   spec shorter = shortened(case, name)
 
-  require count <= rules.size
+  require count <= rules.size and name.size <= Size.max_items()
   require is_undisturbed(rules, name, shorter, end_among(rules, count, case))
 
   claim end_among(rules, count, shorter) == end_among(rules, count, case)
