@@ -50,6 +50,14 @@ pub fn Rules.forget(edit self, name: Str) fails Refusal {
   // The feature is gone, no approval is lost or made up, and no case is judged differently.
   claim if succeeds { not @has_feature(name) }
   claim if succeeds {
+    every rule in @all() {
+      every condition in rule.conditions {
+        condition.feature != name or condition.test is :present | :missing
+      }
+    }
+  }
+
+  claim if succeeds {
     every case in before.approved_cases() {
       @is_approved(shortened(case, name), before.judge(case))
     }

@@ -361,12 +361,20 @@ fn forget(edit rules: Rules, edit model: Model, edit rng: random.Rng) {
     expect refusal == refusal_of(() => model.forget(name))
     expect refusal is none or rules == before
     expect_same_rules(rules, model)
+    if refusal is none { expect_no_value_is_saved(rules, name) }
 
     some(:disturbs(shown)) = refusal else return
     if rng.below(8) == 0 { return }
     rules.take_back(shown.case)
     model.take_back(shown.case)
   }
+}
+
+// In the saved text a value follows its feature's name, or is inside a condition's test.
+fn expect_no_value_is_saved(rules: Rules, name: Str) {
+  saved = rules.to_json()
+  expect not saved.contains("\"{name}\":")
+  expect not saved.contains("\"{name}\",\"test\":\{")
 }
 
 // Cases are compared as they're printed, since `==` ignores the order of their features.
