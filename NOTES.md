@@ -1,8 +1,7 @@
 # Notes
 
 ## Open questions about the spec
-1. What should forgetting do if an approved case needs that feature for its outcome? The ticket doesn't say, and going ahead would break rule 2, and rule 4 if two cases differ only there. So it's refused, and I'm shown that case. I can amend or withdraw the rule, or take the case back, and then forget the feature.
-2. Should a record number that's in a rule's condition be forgotten too? The ticket says that the numbers mustn't be sent, but also that no condition changes. So a condition such as `record = "R-102"` stays, and **its number is still in the saved file**. Amending the rule removes it. A withdrawn rule can't be amended, so nothing removes it from one, and the outline doesn't show it.
+None.
 
 ## Rules that must always hold
 1. After an accepted correction, the new case gets the outcome that I asked for.
@@ -13,8 +12,8 @@
 6. I'm never stuck. Each feature that I'm offered is true of my case and separates it from an approved case at that spot, if there are any, and together they're always enough. There's nothing to offer only if my case has no features and ends at a rule with no approved case. Then any `is missing` condition that I write is accepted.
 7. A preview lists exactly the changes that the amendment or withdrawal would make to approved outcomes, and changes nothing. Consenting to that list straight away is always accepted.
 8. A withdrawn rule, and every rule beneath it, never applies again. No id changes or is used again.
-9. Once a feature is forgotten, no stored case has it, and each keeps its other features, in their order. The stored cases are the approved ones, and the case that prompted each rule, withdrawn or not.
-10. Forgetting changes no rule's id, place, conditions or outcome.
+9. Once a feature is forgotten, no stored case has it and no condition holds a value of it, withdrawn or not. Each stored case keeps its other features, in their order. The stored cases are the approved ones, and the case that prompted each rule. Every condition but `is present` and `is missing` holds a value of its feature.
+10. Forgetting changes no rule's id, place or outcome, and no condition of a rule that isn't withdrawn.
 11. A program that imports the package can be released, whichever of its calls it makes.
 
 ## Other rules
@@ -36,8 +35,9 @@
 - The order of my consent and any repeats in it don't matter. A case that moves to another rule but keeps its outcome needs none, and listing it is refused.
 - There's one order of approval across all rules, which a preview follows. A case keeps its place when it moves, or gets a new outcome by consent. Each rule lists, and corrections protect, the approved cases that end there now.
 - A rule always shows the case that prompted it, even if that case is no longer approved or no longer meets its conditions. That alone protects nothing.
-- Forgetting a name that no stored case has is refused, even if a condition has it.
+- Forgetting is refused for the first of these that applies: no stored case has the name and no condition holds a value of it; an approved case would get another outcome; a rule that isn't withdrawn holds a value of it, of which the oldest is shown.
+- In a withdrawn rule, each condition that holds a value of the forgotten feature becomes `is present`, in the same place. Loading changes no condition, so a file that was saved with such a value keeps it until I forget the feature again.
 - Once a feature is forgotten, the shorter case is the stored one, in every list, offer, preview, refusal and saved file. It keeps its place in the order of approval, and may end at another rule with the same outcome. Of cases that become identical, only the oldest stays approved.
-- Forgetting acts on what's stored now. A case that I give later is taken as I give it, and I can then forget the feature again.
+- Forgetting acts on what's stored now. A case that I give later is taken as I give it, its forgotten feature may be offered, and I can then forget the feature again.
 - Saving and loading keep all of this, and loading fails if a file approves a case with an outcome that its rules don't give. In a file from before rules could be amended, the corrected cases count as oldest, in order, and then the other approvals as listed.
 - With 100,000 approved cases, a preview, an amendment or a withdrawal takes a few seconds at most, even if it changes them all. So does taking back a thousand approvals, or forgetting a feature.

@@ -44,7 +44,7 @@ The expert can change their mind too. An approved case keeps its outcome until t
   rules.amend(1, lighter, changes.map(change => change.consent()))
 ```
 
-Before the saved rules go to someone else, `rules.forget("record")` removes a feature from the approved cases and from the case that prompted each rule. **It changes no condition,** so one such as `record = "R-102"` is still saved, even in a withdrawn rule. Look for those in `all()`, since the outline leaves out withdrawn rules. Amend such a rule rather than withdraw it, because a withdrawn rule can't be amended.
+Before the saved rules go to someone else, `rules.forget("record")` removes a feature from the approved cases and from the case that prompted each rule. It leaves no value of that feature in a condition either. While a rule that isn't withdrawn holds one, as `record = "R-102"` does, forgetting is refused, so amend or withdraw that rule first. In a withdrawn rule, the condition becomes `record is present`.
 
 ## Calls
 | Call | What it does |
@@ -59,7 +59,7 @@ Before the saved rules go to someone else, `rules.forget("record")` removes a fe
 | `amend(id, conditions, consent)` | Gives an exception new conditions. It keeps its id, outcome, exceptions and place. |
 | `withdraw(id, consent)` | Stops an exception and all beneath it from applying, for good. |
 | `preview_amendment(id, conditions)`, `preview_withdrawal(id)` | Return a `Change` for each approved case whose outcome would change, oldest approval first. |
-| `forget(name)` | Removes a feature from every stored case, unless that would change an approved outcome. Approved cases that become identical count as one, in the oldest one's place. A case that's given later is taken as it is. |
+| `forget(name)` | Removes a feature from every stored case, and its values from the withdrawn rules, unless that would change an approved outcome or another rule holds a value of it. Approved cases that become identical count as one, in the oldest one's place. A case that's given later is taken as it is. |
 | `all()`, `approved_at(id)` | Return the rules, each with its `parent`, the `cornerstone` case that prompted it and whether it `is_withdrawn`, and the approved cases that end at one now. |
 | `"{rules}"` | Prints the tree as an outline, without the withdrawn rules. |
 | `to_json()`, `Rules.from_json(text)` | Save and load. Loading fails if a file approves a case with an outcome that its rules don't give, or has an exception that no call could have made. |
@@ -84,7 +84,8 @@ A call that's refused fails with a `Refusal`:
 | `:not_approved` | No identical case is approved, so there's nothing to take back. |
 | `:default_rule`, `:withdrawn(id)`, `:no_such_rule(id)` | The id isn't that of an exception that can be amended or withdrawn. |
 | `:not_a_change(approval)` | The consent lists this change, which wouldn't be made. |
-| `:no_such_feature(name)` | No stored case has this feature, so there's nothing to forget. |
+| `:no_such_feature(name)` | No stored case has this feature and no condition holds a value of it, so there's nothing to forget. |
+| `:holds_value(id)` | This is the oldest rule that isn't withdrawn and holds a value of the feature. Amend or withdraw it, and forget again. |
 
 Judging looks only at the exceptions along one path. Approving, whether or not it's refused, doesn't slow down as more cases are approved. Offering and correcting look at each approved case at one rule. With 100,000 cases of 20 features at one rule, approving them all takes about 0.15 s, and offering and correcting there about 0.5 s.
 
@@ -117,9 +118,10 @@ Forgetting a feature of 100,000 cases takes under a second, even with 5,000 rule
 
 **Forgetting**
 - The feature is removed from every approved case, and from the case that prompted each rule. Each keeps its other features, in their order.
-- Nothing else about a rule changes, so `judge` gives the same case the same outcome as before. A condition that tests the feature still holds its name and any value, and is still saved.
+- No condition then holds a value of it, which means that each one on that feature is `is present` or `is missing`. In a withdrawn rule, each that held one becomes `is present`, in the same place.
+- Nothing else about a rule changes, so `judge` gives the same case the same outcome as before. A condition that tests the feature still has its name, which is still saved.
 - Each approved case is replaced by its shorter form, with the same outcome and in the same order. Of those that become identical, the oldest is kept. No other case is approved.
-- It's accepted exactly when a stored case has the feature and no approved case would get another outcome without it. A refusal says which of those fails, shows the oldest such case with its approved outcome, and changes nothing.
+- It's accepted exactly when a stored case has the feature or a condition holds a value of it, no approved case would get another outcome without it, and only withdrawn rules hold a value of it. A refusal gives the first of those that fails, shows the oldest such case with its approved outcome or the oldest such rule, and changes nothing.
 
 **Offers**
 - Each offer is true of the case, and `rules_out` counts the approved cases at that spot that don't meet it. That's at least one, if the spot has any. It `is_enough` exactly when it would be accepted alone. Those that rule out the most come first.

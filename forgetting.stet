@@ -1,18 +1,23 @@
-// Removes a feature from the stored cases: those that are approved, and those that prompted rules.
+// Removes a feature from the stored cases, which are those that are approved and those that
+// prompted rules, and leaves no value of it in a condition.
 
 part of ripple
 
-// Whether any stored case has this feature.
+// Whether any stored case has this feature, or any condition holds a value of it.
 pub spec fn Rules.has_feature(self, name: Str) -> Bool {
   (any case in @approved_cases() { case.features.has(name) })
-    or any rule in @all() { rule.cornerstone is some(case) and case.features.has(name) }
+    or (any rule in @all() { rule.cornerstone is some(case) and case.features.has(name) })
+    or any rule in @all() { holds_value(rule, name) }
 }
 
 // Why this feature can't be forgotten.
 pub spec fn Rules.forgetting_refusal(self, name: Str) -> Refusal? {
   if not @has_feature(name) { return :no_such_feature(name) }
-  case = try @approved_cases().first_where(each => needs(@all(), each, name))
-  :disturbs(Approval { case, outcome: outcome_by(@all(), case) })
+  if @approved_cases().first_where(each => needs(@all(), each, name)) is some(case) {
+    return :disturbs(Approval { case, outcome: outcome_by(@all(), case) })
+  }
+
+  :holds_value(try @all().find_where(rule => not rule.is_withdrawn and holds_value(rule, name)))
 }
 
 // Whether a case would get another outcome without this feature.
@@ -31,9 +36,9 @@ pub spec fn merged(cases: [Case], name: Str) -> [Case] {
   if earlier.has(shorter) { earlier } else { earlier + [shorter] }
 }
 
-// Removes a feature from every stored case, unless that would change an approved outcome. Approved
-// cases that become identical count as one, in the oldest one's place. No condition changes, so one
-// that tests the feature still shows its name and any value that it's compared with.
+// Removes a feature from every stored case, unless that would change an approved outcome, or a rule
+// that isn't withdrawn holds a value of it. Approved cases that become identical count as one, in
+// the oldest one's place. In a withdrawn rule, a condition that holds a value becomes `is present`.
 pub fn Rules.forget(edit self, name: Str) fails Refusal {
   spec before = old self
 
@@ -69,16 +74,23 @@ pub fn Rules.forget(edit self, name: Str) fails Refusal {
     }
   }
 
+  claim every id, rule in before.all() {
+    rule.is_withdrawn or identical(@all()[id].conditions, rule.conditions)
+  }
+
   claim every case: Case {
     @spot(case) == before.spot(case) and @judge(case) == before.judge(case)
   }
 
   if not @stores(name) { fail :no_such_feature(name) }
   approved = @approved_without(name)
+  if @tree.rules.find_where(rule => not rule.is_withdrawn and holds_value(rule, name)) is some(id) {
+    fail :holds_value(id)
+  }
 
   proof merged_cases(@approved_cases(), name)
 
-  // The case that prompted a rule plays no part in judging.
+  // The case that prompted a rule plays no part in judging, and nor does a withdrawn rule.
   prove every case: Case {
     tree.end_among(forgotten(@all(), name), @all().size, case) == @spot(case)
   }
@@ -91,6 +103,7 @@ fn Rules.stores(self, name: Str) -> Bool {
   claim result == @has_feature(name)
 
   @tree.rules.any(rule => rule.cornerstone is some(case) and case.features.has(name))
+    or @tree.rules.any(rule => holds_value(rule, name))
     or @approved.has_feature(name)
 }
 

@@ -13,7 +13,7 @@ import ./model/cases { shortened }
 import ./model/ledger { Ledger }
 import ./model/offers { covers_differences, is_best_first, separating }
 import ./model/printing { label }
-import ./model/tree { Tree, amended, forgotten, outcome_by, withdrawn }
+import ./model/tree { Tree, amended, forgotten, holds_value, outcome_by, withdrawn }
 
 pub type Number = cases.Number
 pub type Value = cases.Value
@@ -56,8 +56,11 @@ pub type Refusal =
   | withdrawn(RuleId)
   // No rule has this id.
   | no_such_rule(Int)
-  // No stored case has a feature with this name, so there's nothing to forget.
+  // No stored case has a feature with this name, and no condition holds a value of it, so there's
+  // nothing to forget.
   | no_such_feature(Text)
+  // The rule with this id holds a value of the feature, so it has to be amended or withdrawn first.
+  | holds_value(RuleId)
 
 pub Refusal is Shown {
   fn text(self) -> Text {
@@ -75,6 +78,7 @@ pub Refusal is Shown {
       :withdrawn(id) => "rule {id} has been withdrawn"
       :no_such_rule(id) => "there's no rule {id}"
       :no_such_feature(name) => "no stored case has the feature {label(name)}"
+      :holds_value(id) => "rule {id} holds a value of that feature, so amend or withdraw it first"
     }
   }
 }

@@ -25,6 +25,15 @@ fn Rule.asks_to_lack(self, name: Str) -> Bool {
   @conditions.any(condition => condition.feature == name and condition.test is :missing)
 }
 
+// Whether a condition compares this feature with something, which is then saved with it.
+fn compares(condition: Condition, name: Str) -> Bool {
+  condition.feature == name and condition.test is not :present | :missing
+}
+
+pub fn holds_value(rule: Rule, name: Str) -> Bool {
+  rule.conditions.any(condition => compares(condition, name))
+}
+
 // `exceptions[id]` lists the rules whose parent is `id`, oldest first. Both lists are flat, so a
 // tree of any depth can be walked, copied and saved without recursion.
 pub type Tree { pub readonly rules: List<Rule>, pub readonly exceptions: List<List<RuleId>> }
@@ -83,11 +92,21 @@ pub spec fn withdrawn(rules: [Rule], id: Int) -> [Rule] {
   })
 }
 
-// The same rules, without a feature in the cases that prompted them.
+// The same rules, without a feature in the cases that prompted them, and without its values in the
+// conditions of those that are withdrawn.
 pub spec fn forgotten(rules: [Rule], name: Str) -> [Rule] {
   rules.map(rule => Rule {
     ..rule,
+    conditions: if rule.is_withdrawn { blanked(rule.conditions, name) } else { rule.conditions },
     cornerstone: rule.cornerstone.map(case => shortened(case, name)),
+  })
+}
+
+// The same conditions, with `is present` for each one that holds a value of this feature.
+pub spec fn blanked(conditions: [Condition], name: Str) -> [Condition] {
+  conditions.map(condition => Condition {
+    ..condition,
+    test: if compares(condition, name) { :present } else { condition.test },
   })
 }
 
@@ -364,12 +383,22 @@ pub fn Tree.withdraw(edit self, id: RuleId) {
   }
 }
 
-// Removes a feature from the case that prompted each rule.
+// Removes a feature from the case that prompted each rule, and its values from the conditions of
+// the withdrawn rules.
 pub fn Tree.forget(edit self, name: Str) {
   claim identical(@rules, forgotten(old @rules, name))
 
   for edit rule in @rules {
     if rule.cornerstone is some(case) { rule.cornerstone = shortened(case, name) }
+    if rule.is_withdrawn { blank(edit rule.conditions, name) }
+  }
+}
+
+fn blank(edit conditions: List<Condition>, name: Str) {
+  claim identical(conditions, blanked(old conditions, name))
+
+  for edit condition in conditions {
+    if compares(condition, name) { condition.test = :present }
   }
 }
 

@@ -24,8 +24,8 @@ fn nth_case(at: Int) -> Case {
 // exceptions to the default. The oldest rule tests a record number, but its case is taken back.
 fn grown_rules(is_deep: Bool) -> Rules {
   var rules = Rules("usual")
-  odd = Case.of([("record", :text("odd"))])
-  _ = rules.correct(odd, "odd", [Condition("record", :equals(:text("odd")))])
+  odd = Case.of([("record", :text("odd")), ("odd", :flag(true))])
+  _ = rules.correct(odd, "odd", [Condition("record", :present), Condition("odd", :present)])
   rules.take_back(odd)
   for n in 1..=rule_count {
     test: Test = if is_deep { :at_least(F64(n)) } else { :equals(:number(F64(n))) }

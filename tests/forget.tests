@@ -114,10 +114,12 @@ test "cases with different outcomes can't be made identical" {
   _ = rules.correct(twin, "recheck", [is_record("R-106")])
   expect rules.forget("record") fails :disturbs(approval(twin, "recheck"))
 
-  // Once the case is taken back, only its rule's condition still has the number.
+  // Once the case is taken back, its rule's condition still has the number.
   rules.take_back(twin)
+  expect rules.forget("record") fails :holds_value(3)
+  rules.withdraw(3, [])
   rules.forget("record")
-  expect rules.all()[3].conditions == [is_record("R-106")]
+  expect rules.all()[3].conditions == [Condition("record", :present)]
   expect rules.all()[3].cornerstone == lab(2.0, false)
   expect rules.forget("record") fails :no_such_feature("record")
   expect reloaded(rules) == rules
@@ -125,7 +127,7 @@ test "cases with different outcomes can't be made identical" {
 
 test "a case that keeps its outcome may move to another rule, and is protected there" {
   var rules = Rules("normal")
-  _ = rules.correct(b, "high", [is_record("R-102")])
+  _ = rules.correct(b, "high", [Condition("record", :present), tsh(:at_most(6.0))])
   _ = rules.correct(c, "high", [tsh(:above(4.5))])
   rules.approve(lab(6.0, false), "high")
   rules.forget("record")
@@ -138,3 +140,6 @@ test "a case that keeps its outcome may move to another rule, and is protected t
 }
 
 expect "{Refusal.no_such_feature("Record")}" == "no stored case has the feature Record"
+
+expect "{Refusal.holds_value(2)}"
+  == "rule 2 holds a value of that feature, so amend or withdraw it first"

@@ -1,7 +1,7 @@
 // Forgetting a feature whose values are in the rules' conditions.
 
 import ripple { Case, Condition, Rules, Test }
-import ./labs { approval, reloaded }
+import ./labs { approval, reloaded, tsh }
 
 fn patient(record: Str, level: ripple.Number) -> Case {
   Case.of([("record", :text(record)), ("tsh", :number(level))])
@@ -12,6 +12,7 @@ fn record(test: Test) -> Condition { Condition("record", test) }
 
 const a: Case = patient("R-101", 2.0)
 const b: Case = patient("R-102", 6.0)
+const c: Case = patient("R-103", 0.1)
 
 // Rule 1 holds B's record number.
 fn numbered_rules() -> Rules {
@@ -47,4 +48,50 @@ test "a saved file can be cleaned, though only a condition has the number" {
   expect rules.all()[1].conditions == [record(:equals(:text("R-102")))]
   rules.forget("record")
   expect_no_numbers(rules)
+}
+
+test "it's refused while a rule that isn't withdrawn holds a value, and shows the oldest" {
+  var rules = numbered_rules()
+  conditions = [tsh(:below(0.4)), record(:differs(:text("R-101"))), record(:equals(:text("R-103")))]
+  _ = rules.correct(c, "low", conditions)
+  rules.take_back(b)
+  rules.take_back(c)
+  saved = rules.to_json()
+  expect rules.forget("record") fails :holds_value(1)
+  expect rules.to_json() == saved
+
+  rules.amend(1, [tsh(:above(4.5))], [])
+  expect rules.forget("record") fails :holds_value(2)
+  rules.withdraw(2, [])
+  rules.forget("record")
+  expect rules.all()[2].conditions == [tsh(:below(0.4)), record(:present), record(:present)]
+  expect not rules.to_json().contains("R-1")
+}
+
+test "a rule that only asks for the feature to be present keeps its conditions" {
+  var rules = numbered_rules()
+  rules.take_back(b)
+  rules.amend(1, [tsh(:above(4.5)), record(:present)], [])
+  rules.forget("record")
+  expect rules.all()[1].conditions == [tsh(:above(4.5)), record(:present)]
+  expect rules.judge(b) == "high"
+  expect rules.forget("record") fails :no_such_feature("record")
+}
+
+test "every comparison holds a value, even of a feature that no stored case has" {
+  test: Test = each(
+    :equals(:flag(true)),
+    :differs(:number(1.0)),
+    :below(1.0),
+    :at_most(1.0),
+    :at_least(1.0),
+    :above(1.0),
+  )
+  var rules = numbered_rules()
+  rules.take_back(b)
+  rules.amend(1, [Condition("ward", :missing), Condition("ward", test)], [])
+  expect rules.forget("ward") fails :holds_value(1)
+  rules.withdraw(1, [])
+  rules.forget("ward")
+  expect rules.all()[1].conditions == [Condition("ward", :missing), Condition("ward", :present)]
 }

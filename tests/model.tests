@@ -137,9 +137,17 @@ fn without(case: Case, name: Str) -> Case {
   shorter
 }
 
+fn has_value(condition: Condition, name: Str) -> Bool {
+  condition.feature == name and condition.test != :present and condition.test != :missing
+}
+
 fn Model.forget(edit self, name: Str) {
   stored = @approvals.map(approval => approval.case) + @rules.filter_map(rule => rule.cornerstone)
-  if not stored.any(case => case.features.has(name)) { fail Refusal.no_such_feature(name) }
+  conditions = @rules.flat_map(rule => rule.conditions)
+  if not stored.any(case => case.features.has(name))
+      and not conditions.any(each => has_value(each, name)) {
+    fail Refusal.no_such_feature(name)
+  }
 
   var approvals = List<Approval>()
   for approval in @approvals {
@@ -148,9 +156,17 @@ fn Model.forget(edit self, name: Str) {
     approvals.push_unique(Approval { case, outcome: approval.outcome })
   }
 
+  for id, rule in @rules {
+    if rule.is_withdrawn { continue }
+    if rule.conditions.any(each => has_value(each, name)) { fail Refusal.holds_value(id) }
+  }
+
   @approvals = approvals
   for edit rule in @rules {
     rule.cornerstone = rule.cornerstone.map(case => without(case, name))
+    for edit each in rule.conditions {
+      if has_value(each, name) { each = Condition(name, :present) }
+    }
   }
 }
 
@@ -328,6 +344,13 @@ fn draw_consent(changes: [Change], model: Model, edit rng: random.Rng) -> List<A
   consent
 }
 
+fn make_revision(edit rules: Rules, revision: Revision, consent: [Approval]) fails Refusal {
+  match revision {
+    :amend(id, conditions) => rules.amend(id, conditions, consent)
+    :withdraw(id) => rules.withdraw(id, consent)
+  }
+}
+
 fn revise(edit rules: Rules, edit model: Model, edit rng: random.Rng) {
   revision = draw_revision(model, edit rng)
   var changes = List<Change>(), expected = List<Change>()
@@ -341,18 +364,14 @@ fn revise(edit rules: Rules, edit model: Model, edit rng: random.Rng) {
 
   consent = draw_consent(changes, model, edit rng)
   before = copy rules
-  refusal = refusal_of(() => match revision {
-    :amend(id, conditions) => rules.amend(id, conditions, consent)
-    :withdraw(id) => rules.withdraw(id, consent)
-  })
-
+  refusal = refusal_of(() => make_revision(edit rules, revision, consent))
   expect refusal == refusal_of(() => model.revise(revision, consent))
   expect refusal is none or rules == before
   expect_same_rules(rules, model)
 }
 
-// Tries to forget a feature. The expert often takes back the case that's in the way and tries
-// again, or it would seldom be accepted once a few rules test that feature.
+// Tries to forget a feature. The expert often takes back the case or changes the rule that's in the
+// way and tries again, or it would seldom be accepted once a few rules test that feature.
 fn forget(edit rules: Rules, edit model: Model, edit rng: random.Rng) {
   name = names[rng.below(names.size)]
   loop {
@@ -363,10 +382,21 @@ fn forget(edit rules: Rules, edit model: Model, edit rng: random.Rng) {
     expect_same_rules(rules, model)
     if refusal is none { expect_no_value_is_saved(rules, name) }
 
-    some(:disturbs(shown)) = refusal else return
-    if rng.below(8) == 0 { return }
-    rules.take_back(shown.case)
-    model.take_back(shown.case)
+    if rng.below(16) == 0 { return }
+    match refusal {
+      some(:disturbs(shown)) => {
+        rules.take_back(shown.case)
+        model.take_back(shown.case)
+      }
+      some(:holds_value(id)) => {
+        conditions = [draw_condition(edit rng)]
+        revision: Revision = if rng.below(4) == 0 { :withdraw(id) } else { :amend(id, conditions) }
+        consent = model.preview(revision).map(change => change.consent())
+        make_revision(edit rules, revision, consent)
+        model.revise(revision, consent)
+      }
+      else => return
+    }
   }
 }
 
