@@ -41,3 +41,4 @@ None.
 - Forgetting acts on what's stored now. A case that I give later is taken as I give it, its forgotten feature may be offered, and I can then forget the feature again.
 - Saving and loading keep all of this, and loading fails if a file approves a case with an outcome that its rules don't give. In a file from before rules could be amended, the corrected cases count as oldest, in order, and then the other approvals as listed.
 - With 100,000 approved cases, a preview, an amendment or a withdrawal takes a few seconds at most, even if it changes them all. So does taking back a thousand approvals, or forgetting a feature.
+- With as many, the offers for a case take a few seconds at most, even if it has 10,000 features.

@@ -87,7 +87,7 @@ A call that's refused fails with a `Refusal`:
 | `:no_such_feature(name)` | No stored case has this feature and no condition holds a value of it, so there's nothing to forget. |
 | `:holds_value(id)` | This is the oldest rule that isn't withdrawn and holds a value of the feature. Amend or withdraw it, and forget again. |
 
-Judging looks only at the exceptions along one path. Approving, whether or not it's refused, doesn't slow down as more cases are approved. Offering and correcting look at each approved case at one rule. With 100,000 cases of 20 features at one rule, approving them all takes about 0.15 s, and offering and correcting there about 0.5 s.
+Judging looks only at the exceptions along one path. Approving, whether or not it's refused, doesn't slow down as more cases are approved. Offering and correcting look at each approved case at one rule. With 100,000 cases of 20 features at one rule, approving them all takes about 0.15 s, and offering and correcting there about 0.2 s. Offering reads each of their features once, however long the misjudged case is, which takes about 0.3 s if they have 100 each.
 
 With as many cases, a preview takes about 0.3 s, an amendment or a withdrawal that changes them all 0.7 s, and taking back a thousand 0.6 s. The first three copy the approved cases, up to three times, and judge again each one that moves. So they take longer if many cases have to get past many rules: about 3.5 s for 100,000 cases and 5,000 rules.
 
@@ -147,7 +147,7 @@ The proofs rest on the claims of Stet's own libraries, and are about calls that 
 - Printing, including the refusals' messages, that the outline leaves out withdrawn rules, that no name, text or outcome can break a line, and that printing the outline ends.
 - That a program which imports the package can be released. test/release.sh releases one that makes every call, and slow/release_each_call.sh releases one for each call by itself.
 
-tests/model.tests compares whole sessions with a plain model, with and without saving and loading between the steps. test/large.stet runs 100,000 cases and times changing them all, test/forget_large.stet times forgetting a feature of as many, and test/growth.stet checks which calls keep their speed as cases are approved.
+tests/model.tests compares whole sessions with a plain model, with and without saving and loading between the steps. test/large.stet runs 100,000 cases and times changing them all, test/forget_large.stet times forgetting a feature of as many, and test/offers_large.stet times the offers for a long case. test/growth.stet checks which calls keep their speed as cases are approved, and test/long_cases.stet that none multiplies a case's length by their number.
 
 ## What's checked at run time
 No index in the package can be out of range, which is proved. A panic checks that the id given to `approved_at` is a rule's, that a number given as a `Number` is finite, that a number which is being saved prints as valid JSON, and that no count overflows. A few more check the package's own bookkeeping, such as that every exception has a parent.

@@ -1,6 +1,6 @@
 // Finds the features that separate one case from some others.
 
-import ./cases { Case, Condition }
+import ./cases { Case, Condition, Test }
 
 // A condition that's true of the misjudged case.
 pub data Offer {
@@ -48,6 +48,7 @@ pub fn separating(case: Case, others: [Case]) -> List<Offer> {
   claim is_best_first(result)
 
   var offers = List<Offer>()
+  tallies = tally_features(case, others)
   description = describe(case)
   for at, condition in description {
     invariant every other in others {
@@ -60,18 +61,21 @@ pub fn separating(case: Case, others: [Case]) -> List<Offer> {
       }
     }
 
-    rules_out = others.count(other => not other.meets(condition))
+    tally = tallies.get(condition.feature) else Tally {}
+    prove is_tally(tallies.get(condition.feature), others, case, condition.feature)
+    prove tally.meeting(condition.test) == others.count(other => other.meets(condition))
+    rules_out = others.size - tally.meeting(condition.test)
+    prove rules_out == others.count(other => not other.meets(condition))
     if rules_out > 0 or others.is_empty() {
       offers.push(Offer { condition, rules_out, is_enough: rules_out == others.size })
     }
   }
 
-  lacked = count_lacked(case, others)
-  for name, rules_out in lacked {
+  for name, tally in tallies {
     invariant every other in others {
       if meets_offers(other, offers) {
         other.meets_all(description)
-          and every key, _ in lacked { _rest.has(key) or not other.features.has(key) }
+          and every key, _ in other.features { _rest.has(key) or case.features.has(key) }
       }
     }
 
@@ -82,12 +86,16 @@ pub fn separating(case: Case, others: [Case]) -> List<Offer> {
     }
 
     invariant every other in others {
-      every key, _ in lacked {
-        _rest.has(key) or not other.features.has(key) or is_ruled_out_by(offers, other, key)
+      every key, _ in other.features {
+        _rest.has(key) or case.features.has(key) or is_ruled_out_by(offers, other, key)
       }
     }
 
+    if case.features.has(name) { continue }
     condition = Condition(name, :missing)
+    rules_out = tally.having
+    prove is_tally(tallies.get(name), others, case, name)
+    prove rules_out == others.count(other => not other.meets(condition))
     offers.push(Offer { condition, rules_out, is_enough: rules_out == others.size })
   }
 
@@ -105,6 +113,7 @@ pub fn separating(case: Case, others: [Case]) -> List<Offer> {
 fn describe(case: Case) -> List<Condition> {
   claim case.meets_all(result)
   claim result.is_empty() == case.features.is_empty()
+  claim every condition in result { is_own_value(condition, case) }
   claim every other: Case {
     if other.meets_all(result) {
       every name, value in case.features { other.features.get(name) == value }
@@ -131,44 +140,65 @@ fn describe(case: Case) -> List<Condition> {
   conditions
 }
 
-// For each feature that `case` lacks, counts the others that have it. That takes one pass, since
-// there can be far more such names than any one case has, as when they're the words of a message.
-fn count_lacked(case: Case, others: [Case]) -> Map<Text, Size> {
-  claim every name, count in result {
-    not case.features.has(name) and count > 0 and count == count_having(others, name)
+// Whether a condition is an equality or a bound, with the case's own value.
+spec fn is_own_value(condition: Condition, case: Case) -> Bool {
+  own = case.features.get(condition.feature)
+  match condition.test {
+    :equals(value) => own == value
+    :at_least(limit) | :at_most(limit) => own is some(:number(number)) and number == limit
+    else => false
   }
+}
 
-  claim every other in others {
-    every name, _ in other.features { case.features.has(name) or result.has(name) }
+// How many cases have a feature, and how many of their values compare in each way with one case's.
+data Tally { having: Size = 0, equal: Size = 0, at_least: Size = 0, at_most: Size = 0 }
+
+// How many of them pass a test that `describe` gave that case.
+fn Tally.meeting(self, test: Test) -> Size {
+  match test {
+    :at_least(_) => @at_least
+    :at_most(_) => @at_most
+    else => @equal
   }
+}
 
-  var counts = Map<Text, Size>()
+// Tallies each feature of the others against `case`, in the order that they first have them. That
+// takes one pass, however many features `case` has, as when they're the words of a long message.
+fn tally_features(case: Case, others: [Case]) -> Map<Text, Tally> {
+  claim every name: Text { is_tally(result.get(name), others, case, name) }
+
+  var tallies = Map<Text, Tally>()
   for at, other in others {
-    invariant every key: Text { is_count(counts, case, key, count_having(others[..at], key)) }
+    invariant every key: Text { is_tally(tallies.get(key), others[..at], case, key) }
 
-    for name, _ in other.features {
+    for name, value in other.features {
       invariant every key: Text {
-        is_seen = other.features.has(key) and not _rest.has(key)
-        is_count(counts, case, key, count_having(others[..at], key) + if is_seen { 1 } else { 0 })
+        is_tally(tallies.get(key), others[..if _rest.has(key) { at } else { at + 1 }], case, key)
       }
 
-      if not case.features.has(name) { counts.get_or_insert(name, 0) += 1 }
+      edit tally = tallies.get_or_insert(name, Tally {})
+      tally.having += 1
+      own = case.features.get(name) else continue
+      if value == own { tally.equal += 1 }
+      if value is :number(number) and own is :number(limit) {
+        if number >= limit { tally.at_least += 1 }
+        if number <= limit { tally.at_most += 1 }
+      }
     }
   }
 
-  counts
+  tallies
 }
 
-spec fn count_having(cases: [Case], name: Str) -> Int {
-  cases.count(case => case.features.has(name))
-}
-
-spec fn is_count(counts: Map<Text, Size>, case: Case, name: Str, count: Int) -> Bool {
-  if case.features.has(name) or count == 0 {
-    not counts.has(name)
-  } else {
-    counts.get(name) == count
-  }
+spec fn is_tally(found: Tally?, others: [Case], case: Case, name: Str) -> Bool {
+  tally = found else Tally {}
+  (found is none) == (tally.having == 0)
+    and tally.having == others.count(other => other.features.has(name))
+    and every condition: Condition {
+      if condition.feature == name and is_own_value(condition, case) {
+        tally.meeting(condition.test) == others.count(other => other.meets(condition))
+      }
+    }
 }
 
 spec fn meets_offers(case: Case, offers: [Offer]) -> Bool {
