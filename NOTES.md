@@ -40,5 +40,6 @@ None.
 - Once a feature is forgotten, the shorter case is the stored one, in every list, offer, preview, refusal and saved file. It keeps its place in the order of approval, and may end at another rule with the same outcome. Of cases that become identical, only the oldest stays approved.
 - Forgetting acts on what's stored now. A case that I give later is taken as I give it, its forgotten feature may be offered, and I can then forget the feature again.
 - Saving and loading keep all of this, and loading fails if a file approves a case with an outcome that its rules don't give. In a file from before rules could be amended, the corrected cases count as oldest, in order, and then the other approvals as listed.
-- With 100,000 approved cases, a preview, an amendment or a withdrawal takes a few seconds at most, even if it changes them all. So does taking back a thousand approvals, or forgetting a feature.
-- With as many, the offers for a case take a few seconds at most, even if it has 10,000 features.
+- With 100,000 approved cases, a preview, an amendment or a withdrawal takes a few seconds at most, even if it changes them all. So does taking back a thousand approvals, forgetting a feature or loading. That holds even if every case has to get past 5,000 exceptions that share most of their conditions.
+- Previewing, amending, withdrawing, forgetting and loading can take longer in three kinds of tree: where the cases get past thousands of long exceptions and the condition that they fail varies from case to case, where they follow a chain of thousands of long rules, and where many more than 5,000 rules are on their way. README.md has the times.
+- With 100,000 approved cases, the offers for a case take a few seconds at most, even if it has 10,000 features.

@@ -89,9 +89,17 @@ A call that's refused fails with a `Refusal`:
 
 Judging looks only at the exceptions along one path. Approving, whether or not it's refused, doesn't slow down as more cases are approved. Offering and correcting look at each approved case at one rule. With 100,000 cases of 20 features at one rule, approving them all takes about 0.15 s, and offering and correcting there about 0.2 s. Offering reads each of their features once, however long the misjudged case is, which takes about 0.3 s if they have 100 each.
 
-With as many cases, a preview takes about 0.3 s, an amendment or a withdrawal that changes them all 0.7 s, and taking back a thousand 0.6 s. The first three copy the approved cases, up to three times, and judge again each one that moves. So they take longer if many cases have to get past many rules: about 3.5 s for 100,000 cases and 5,000 rules.
+With as many cases, a preview takes about 0.3 s, an amendment or a withdrawal that changes them all 0.7 s, and taking back a thousand 0.6 s. The first three copy the approved cases, up to three times, and judge again each one that moves.
 
-Forgetting a feature of 100,000 cases takes under a second, even with 5,000 rules. A case is judged again only if a rule on its way tests that feature, or has an exception that asks for it to be missing and would now apply. If that's true of them all, and each has to get past 5,000 rules, it takes about 8 s.
+Forgetting a feature of 100,000 cases takes under a second, even with 5,000 rules. A case is judged again only if a rule on its way tests that feature, or has an exception that asks for it to be missing and would now apply.
+
+A preview, an amendment, a withdrawal, forgetting and loading all take longer if the cases that they judge have to get past many rules. They learn which of each rule's conditions the cases tend to fail, and try those first. So taking 100,000 cases past 5,000 exceptions to one rule takes 2 or 3 s, even if they share nine of their ten conditions. These trees are still slower, when all of those cases have to be judged:
+
+| Tree | Time |
+|-|-|
+| Thousands of long exceptions, where the condition that fails varies from case to case | About 8 s for 5,000, if each case fails any one of nine conditions |
+| A chain of thousands of long rules, each an exception to the one before, which the cases follow to its end | About 13 s for 5,000 of ten conditions, and 2.5 s if they have one each |
+| Many more than 5,000 rules on the cases' way | It grows in proportion |
 
 ## What's proved
 `stet prove --list-claims` lists the claims behind these. Cases are identical if they have the same features with the same values, in any order. A case's spot is the rule where its reasoning ends.
@@ -147,7 +155,7 @@ The proofs rest on the claims of Stet's own libraries, and are about calls that 
 - Printing, including the refusals' messages, that the outline leaves out withdrawn rules, that no name, text or outcome can break a line, and that printing the outline ends.
 - That a program which imports the package can be released. test/release.sh releases one that makes every call, and slow/release_each_call.sh releases one for each call by itself.
 
-tests/model.tests compares whole sessions with a plain model, with and without saving and loading between the steps. test/large.stet runs 100,000 cases and times changing them all, test/forget_large.stet times forgetting a feature of as many, and test/offers_large.stet times the offers for a long case. test/growth.stet checks which calls keep their speed as cases are approved, and test/long_cases.stet that none multiplies a case's length by their number.
+tests/model.tests compares whole sessions with a plain model, with and without saving and loading between the steps. test/large.stet runs 100,000 cases and times changing them all, test/forget_large.stet times forgetting a feature of as many, test/offers_large.stet times the offers for a long case, and test/wide_large.stet times moving cases past 5,000 long exceptions. test/wide_shapes.stet tries other kinds of exception. test/growth.stet checks which calls keep their speed as cases are approved, and test/long_cases.stet that none multiplies a case's length by their number.
 
 ## What's checked at run time
 No index in the package can be out of range, which is proved. A panic checks that the id given to `approved_at` is a rule's, that a number given as a `Number` is finite, that a number which is being saved prints as valid JSON, and that no count overflows. A few more check the package's own bookkeeping, such as that every exception has a parent.

@@ -125,9 +125,9 @@ fn Rules.approved_without(self, name: Str) -> Ledger fails Refusal {
   }
 
   watches = @tree.watches(name)
-  var approved = Ledger(@tree.rules.size)
+  var approved = Ledger(@tree.rules.size), matcher = Matcher(@tree.rules)
   for at, case in take @approved.oldest_first() {
-    invariant approved.at_rule.size == @all().size
+    invariant approved.at_rule.size == @all().size and matcher.is_for(@all())
     invariant identical(approved.cases(), merged(all[..at], name))
     invariant every done, each in approved.cases() { @spot(each) == approved.spots[done] }
     invariant every each in all[..at] { not needs(@all(), each, name) }
@@ -135,7 +135,7 @@ fn Rules.approved_without(self, name: Str) -> Ledger fails Refusal {
     shorter = shortened(case, name)
     was = @approved.spots[at]
     spot = if case.features.has(name) {
-      @tree.spot_without(name, watches, was, shorter)
+      @tree.spot_without(edit matcher, name, watches, was, shorter)
     } else {
       was
     }

@@ -11,6 +11,7 @@ import json { Json }
 import ./model/case_set { CaseSet }
 import ./model/cases { shortened }
 import ./model/ledger { Ledger }
+import ./model/matcher { Matcher }
 import ./model/offers { covers_differences, is_best_first, separating }
 import ./model/printing { label }
 import ./model/tree { Tree, amended, forgotten, holds_value, outcome_by, withdrawn }
@@ -237,8 +238,15 @@ pub fn Rules.approve(edit self, case: Case, outcome: Str) fails Refusal {
     }
   }
 
+  @approve_at(@tree.last_rule(case), case, outcome)
+}
+
+// Does what `approve` does, given the rule where the reasoning about the case ends.
+fn Rules.approve_at(edit self, spot: RuleId, case: Case, outcome: Str) fails Refusal {
+  proved require spot == @spot(case)
+  claim if succeeds { @adds_only(old self, case, outcome) }
+
   proof approved_at_its_spot(self, case)
-  spot = @tree.last_rule(case)
   given = @tree.rules[spot].outcome
   if given == outcome {
     @approved.add(spot, case)

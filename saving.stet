@@ -185,6 +185,7 @@ fn Rules.approve_all(edit self, take approvals: List<Approval>) fails Inconsiste
     identical(@approved_cases(), approvals.map(each => each.case))
   }
 
+  var matcher = Matcher(@tree.rules)
   for at, each in take approvals {
     invariant if (old self).approved_cases().is_empty()
         and (old approvals).all_distinct(done => done.case) {
@@ -193,7 +194,7 @@ fn Rules.approve_all(edit self, take approvals: List<Approval>) fails Inconsiste
       }
     }
 
-    invariant identical(@tree, old @tree)
+    invariant identical(@tree, old @tree) and matcher.is_for(@tree.rules)
     invariant every done in (old approvals)[..at] { (old self).judge(done.case) == done.outcome }
     invariant every case: Case {
       every outcome: Text {
@@ -217,7 +218,8 @@ fn Rules.approve_all(edit self, take approvals: List<Approval>) fails Inconsiste
       not @approved_cases().has(each.case)
     }
 
-    @approve(each.case, each.outcome) catch refusal {
+    spot = @tree.last_rule_by(edit matcher, each.case)
+    @approve_at(spot, each.case, each.outcome) catch refusal {
       fail Inconsistent { case: each.case, refusal }
     }
   }

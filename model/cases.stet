@@ -90,8 +90,13 @@ pub spec fn Condition.is_true_of(self, case: Case) -> Bool {
 pub fn Case.meets(self, condition: Condition) -> Bool {
   claim result == condition.is_true_of(self)
 
-  value = @features.get(condition.feature) else return condition.test is :missing
-  match condition.test {
+  passes(@features.get(condition.feature), condition.test)
+}
+
+// Whether a feature's value, or the lack of one, passes a test.
+pub inline fn passes(found: read Value?, test: Test) -> Bool {
+  value = found else return test is :missing
+  match test {
     :equals(other) => value == other
     :differs(other) => value != other
     :below(limit) => value is :number(number) and number < limit

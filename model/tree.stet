@@ -1,6 +1,7 @@
 // The tree of rules and exceptions, and how a case finds its way through it.
 
 import ./cases { Case, Condition, shortened }
+import ./matcher { Matcher }
 import ./printing { label }
 
 // Rules are numbered in the order that they were added. Rule 0 gives the default outcome.
@@ -17,7 +18,9 @@ pub data Rule {
   is_withdrawn: Bool = false,
 }
 
-fn Rule.applies_to(self, case: Case) -> Bool { not @is_withdrawn and case.meets_all(@conditions) }
+internal fn Rule.applies_to(self, case: Case) -> Bool {
+  not @is_withdrawn and case.meets_all(@conditions)
+}
 
 fn Rule.tests(self, name: Str) -> Bool { @conditions.any(condition => condition.feature == name) }
 
@@ -147,24 +150,54 @@ pub fn Tree.last_rule(self, case: Case) -> RuleId {
   claim result == @end(case)
   claim terminates
 
-  @last_rule_from(0, 1, case)
+  var at: RuleId = 0
+  while @exceptions[at].first_where(id => @rules[id].applies_to(case)) is some(next) {
+    invariant at < @rules.size and end_among(@rules, at + 1, case) == at
+    decreases @rules.size - at
+
+    proof stays_at(@rules, case, at, at + 1, next)
+    at = next
+  }
+
+  proof stays_at(@rules, case, at, at + 1, @rules.size)
+  at
+}
+
+// Does what `last_rule` does, for a caller that has many cases to judge.
+pub fn Tree.last_rule_by(self, edit matcher: Matcher, case: Case) -> RuleId {
+  proved require matcher.is_for(@rules)
+  claim result == @end(case) and matcher.is_for(@rules)
+  claim terminates
+
+  @last_rule_from(edit matcher, 0, 1, case)
 }
 
 // Carries on with reasoning that has got to the rule `start`, and has tried every rule before
 // `untried`.
-fn Tree.last_rule_from(self, start: RuleId, untried: RuleId, case: Case) -> RuleId {
+fn Tree.last_rule_from(
+  self,
+  edit matcher: Matcher,
+  start: RuleId,
+  untried: RuleId,
+  case: Case,
+) -> RuleId {
+  proved require matcher.is_for(@rules)
   proved require 1 <= untried <= @rules.size and end_among(@rules, untried, case) == start
-  claim result == @end(case)
+  claim result == @end(case) and matcher.is_for(@rules)
   claim terminates
 
-  var at = start
-  while @exceptions[at].first_where(id => id >= untried and @rules[id].applies_to(case))
-      is some(next) {
+  matcher.turn_to(case)
+  var at = start, tried = @exceptions[start].partition_point(id => id < untried)
+  while matcher.first_applying(@exceptions[at][tried..]) is some(next) {
     invariant at < @rules.size and end_among(@rules, max(at + 1, untried), case) == at
+    invariant matcher.is_for(@rules) and matcher.is_on(case)
+    invariant 0 <= tried <= @exceptions[at].size
+    invariant every i, id in @exceptions[at] { (id < untried) == (i < tried) }
     decreases @rules.size - at
 
     proof stays_at(@rules, case, at, max(at + 1, untried), next)
     at = next
+    tried = 0
   }
 
   proof stays_at(@rules, case, at, max(at + 1, untried), @rules.size)
@@ -187,10 +220,11 @@ pub fn Tree.spots_after(
 
   parent = @rules[id].parent else panic("only the default has no parent")
   passed = @ancestors_among(id)
-  var new_spots = List<RuleId>()
+  var new_spots = List<RuleId>(), matcher = Matcher(revised.rules)
   for at, case in cases {
     invariant new_spots.size == at
       and every done in 0..at { new_spots[done] == revised.end(cases[done]) }
+    invariant matcher.is_for(revised.rules)
 
     proof ancestor_was_reached(@rules, id, @rules.size, case)
     is_moved = passed[spots[at]] == parent
@@ -202,7 +236,9 @@ pub fn Tree.spots_after(
       if is_moved { id } else { @rules.size },
       case,
     )
-    new_spots.push(if is_moved { revised.last_rule_from(parent, id, case) } else { spots[at] })
+    new_spots.push(
+      if is_moved { revised.last_rule_from(edit matcher, parent, id, case) } else { spots[at] }
+    )
   }
 
   new_spots
@@ -292,9 +328,17 @@ pub fn Tree.watches(self, name: Str) -> List<Watch> {
 // Returns where a case that ended at `spot` ends once it's `shorter` by a feature. It's judged
 // again only if a rule on its way tests that feature, or has an exception that lacking it
 // satisfies.
-pub fn Tree.spot_without(self, name: Str, watches: [Watch], spot: RuleId, shorter: Case) -> RuleId {
+pub fn Tree.spot_without(
+  self,
+  edit matcher: Matcher,
+  name: Str,
+  watches: [Watch],
+  spot: RuleId,
+  shorter: Case,
+) -> RuleId {
   proved require spot < @rules.size == watches.size and are_watches(watches, @rules, name)
-  claim result < @rules.size
+  proved require matcher.is_for(@rules)
+  claim result < @rules.size and matcher.is_for(@rules)
   claim every case: Case {
     if @end(case) == spot and identical(shorter, shortened(case, name)) { result == @end(shorter) }
   }
@@ -311,17 +355,18 @@ pub fn Tree.spot_without(self, name: Str, watches: [Watch], spot: RuleId, shorte
     undisturbed_case_stays(@rules, name, @rules.size, case)
   }
 
+  matcher.turn_to(shorter)
   var at = spot
   loop {
-    invariant at < @rules.size
+    invariant at < @rules.size and matcher.is_for(@rules) and matcher.is_on(shorter)
     invariant if is_undisturbed(@rules, name, shorter, at) {
       is_undisturbed(@rules, name, shorter, spot)
     }
 
     decreases at
 
-    if @rules[at].tests(name) or watches[at].lacking.any(id => @rules[id].applies_to(shorter)) {
-      return @last_rule(shorter)
+    if @rules[at].tests(name) or matcher.first_applying(watches[at].lacking) is not none {
+      return @last_rule_by(edit matcher, shorter)
     }
 
     at = watches[at].above else return spot
