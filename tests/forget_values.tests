@@ -95,3 +95,17 @@ test "every comparison holds a value, even of a feature that no stored case has"
   rules.forget("ward")
   expect rules.all()[1].conditions == [Condition("ward", :missing), Condition("ward", :present)]
 }
+
+test "only the exact name is forgotten, and one that just looks like it prints differently" {
+  marked = Case.of([("\u{feff}record", :text("R-104")), ("tsh", :number(3.0))])
+  var rules = Rules("normal")
+  rules.approve(a, "normal")
+  rules.approve(marked, "normal")
+  rules.forget("record")
+  expect reloaded(rules).approved_at(0) == [anonymous(2.0), marked]
+  expect rules.to_json().contains("\"\u{feff}record\":\"R-104\"")
+  expect "{rules.approved_at(0)[1]}" == `("\ufeffrecord" = "R-104", tsh = 3)`
+
+  rules.forget("\u{feff}record")
+  expect not rules.to_json().contains("R-1")
+}

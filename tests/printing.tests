@@ -94,6 +94,11 @@ test "a text can't reverse the rest of its line, or send the terminal a command"
   expect "{case}" == `(subject = "\u202ehi\u009b2J")`
 }
 
+test "an invisible character in an outcome or a text is shown" {
+  expect "{Rules("hi\u{200b}gh")}" == `0: by default "hi\u200bgh"`
+  expect "{ripple.Value.text("x\u{ad}")}" == `"x\u00ad"`
+}
+
 test "an ordinary name or outcome isn't quoted" {
   text = each("sea bird", "größe", `6" pipe`, `a\b`)
   expect "{Condition(text, :missing)}" == "{text} is missing"
