@@ -49,8 +49,13 @@ fn read_back(printed: Str) -> Text? {
   if (try chars.first()).is_space() or (try chars.last()).is_space() { none } else { printed }
 }
 
+const invisible: List<Text> = ["\u{feff}", "\u{ad}", "\u{200b}", "\u{2060}"]
+
 fn check_printing(text: Str) {
-  for line in printed_lines(text) { expect not line.chars.any(char => char.is_unsafe_to_print()) }
+  for line in printed_lines(text) {
+    expect not line.chars.any(char => char.is_unsafe_to_print())
+    expect not invisible.any(mark => line.contains(mark))
+  }
 
   expect read_back("{Rules(text)}".trim_prefix("0: by default ")) == text
   expect read_back("{Condition(text, :present)}".trim_suffix(" is present")) == text
@@ -64,6 +69,10 @@ test "any text is printed safely on one line, and can be read back" (text: Text)
 test "so is a text made of awkward pieces" {
   pieces: List<Text> = ["", "a", " ", "\u{a0}", "\r", `"`, `\n`, "\u{2028}", "\u{10fe80}"]
   check_printing("{each(pieces)}{each(pieces)}{each(pieces)}")
+}
+
+test "so is a text with an invisible character anywhere in it" (before: Text, after: Text) {
+  check_printing("{before}{each(invisible)}{after}")
 }
 
 test "a line break in an outcome or a name can't add a rule to the outline" {
