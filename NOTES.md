@@ -19,7 +19,7 @@ None.
 ## Other rules
 - If several exceptions to one rule apply, the oldest is followed.
 - Names, texts and outcomes are compared exactly, so "Fur" isn't "fur", and the text "5" isn't the number 5. The order of features doesn't matter, and 0 is the same as -0.
-- A name or an outcome is printed as it is, unless it's empty, starts with a quote, has a space at either end, or holds a control character, a line separator or a direction mark. Then it's printed as a JSON string with those characters escaped, as a text value always is. So each rule and each refusal takes one line.
+- A name or an outcome is printed as it is, unless it's empty, starts with a quote, has a space at either end, or holds a control character, a line separator, a direction mark, U+FEFF, U+00AD, U+200B or U+2060. Then it's printed as a JSON string with those characters escaped, as a text value always is. So each rule and each refusal takes one line.
 - A space inside a name needs no quotes, so a feature named `a = 1 and b` prints like two conditions.
 - A number that a float can't hold exactly is rounded when it's read from JSON.
 - Judging a case approves nothing.

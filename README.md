@@ -46,6 +46,8 @@ The expert can change their mind too. An approved case keeps its outcome until t
 
 Before the saved rules go to someone else, `rules.forget("record")` removes a feature from the approved cases and from the case that prompted each rule. It leaves no value of that feature in a condition either. While a rule that isn't withdrawn holds one, as `record = "R-102"` does, forgetting is refused, so amend or withdraw that rule first. In a withdrawn rule, the condition becomes `record is present`.
 
+Forgetting removes only that exact name. If a spreadsheet put U+FEFF before `record`, that's another feature, which prints as `"\ufeffrecord"` and has to be forgotten too. U+00AD, U+200B and U+2060 are also printed as escapes, and all four are saved as they are. Other names can still look alike, such as `record` with a Cyrillic letter for its `o`, so check the saved text for the values before you send it.
+
 ## Calls
 | Call | What it does |
 |-|-|

@@ -12,18 +12,21 @@ fn is_plain(text: Str) -> Bool {
   chars = text.char_list()
   first = chars.first() else return false
   last = chars.last() else return false
-  first != '"'
-    and not first.is_space()
-    and not last.is_space()
-    and not chars.any(char => char.is_unsafe_to_print())
+  first != '"' and not first.is_space() and not last.is_space() and not chars.any(needs_escape)
 }
 
-// Returns a JSON string. It also escapes the unsafe characters that JSON allows, such as those that
+// A byte-order mark, a soft hyphen, a zero-width space and a word joiner do no harm to a terminal,
+// but they'd make two names print alike.
+fn needs_escape(char: Char) -> Bool {
+  char.is_unsafe_to_print() or char is '\u{feff}' | '\u{ad}' | '\u{200b}' | '\u{2060}'
+}
+
+// Returns a JSON string. It also escapes some characters that JSON allows, such as those that
 // change the direction of text.
 pub fn quoted(text: Str) -> Text {
   var result = ""
   for char in json.quote(text).chars {
-    if char.is_unsafe_to_print() { result.add(escaped(char)) } else { result.push_char(char) }
+    if needs_escape(char) { result.add(escaped(char)) } else { result.push_char(char) }
   }
 
   result

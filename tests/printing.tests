@@ -109,7 +109,7 @@ test "an invisible character in an outcome or a text is shown" {
 }
 
 test "an ordinary name or outcome isn't quoted" {
-  text = each("sea bird", "größe", `6" pipe`, `a\b`)
+  text = each("sea bird", "größe", `6" pipe`, `a\b`, "Auf\u{200c}lage")
   expect "{Condition(text, :missing)}" == "{text} is missing"
   expect "{Rules(text)}" == "0: by default {text}"
 }
