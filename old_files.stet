@@ -125,10 +125,8 @@ proof fn next_correction_is_accepted(next: Correction, rules: Rules, original: R
   prove every other in rules.approved_near(next.case) { not other.meets_all(next.conditions) } by {
     approved_at_its_spot(rules, other)
     cases.identical_to(other)
-    identical_cases_share_a_spot(original)
     prove rules.approved_near(next.case).has(other)
     prove rules.approved_cases().has(other) and rules.spot(other) == rules.spot(next.case)
-    prove original.spot(other) < id and not all[id].is_withdrawn
     tree.later_rules_are_ignored(rules.tree.rules, all, id, other)
     tree.later_rules_only_go_further(all, id + 1, all.size, other)
   }

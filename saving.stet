@@ -194,9 +194,8 @@ fn Rules.approve_all(edit self, take approvals: List<Approval>) fails Inconsiste
       }
     }
 
-    invariant identical(@tree, old @tree) and matcher.is_for(@tree.rules)
-    invariant every done in (old approvals)[..at] { (old self).judge(done.case) == done.outcome }
-    invariant every case: Case {
+    // The rules stay as they were, and so far just the listed cases have been added.
+    invariant identical(@tree, old @tree) and every case: Case {
       every outcome: Text {
         @is_approved(case, outcome)
           == ((old self).is_approved(case, outcome)
@@ -204,6 +203,7 @@ fn Rules.approve_all(edit self, take approvals: List<Approval>) fails Inconsiste
       }
     }
 
+    // This pass adds one approval to those made so far. Saying so keeps the search short.
     prove every case: Case {
       every outcome: Text {
         approves((old approvals)[..at + 1], case, outcome)

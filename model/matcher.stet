@@ -85,13 +85,7 @@ fn slots_for(rules: [Rule]) -> Map<Text, Size> {
 
   var slots = Map<Text, Size>()
   for id, rule in rules {
-    invariant are_numbered(slots)
-    invariant every done in rules[..id] {
-      every each in done.conditions { slots.has(each.feature) }
-    }
-
     for at, condition in rule.conditions {
-      invariant are_numbered(slots)
       invariant every done in rules[..id] {
         every each in done.conditions { slots.has(each.feature) }
       }

@@ -62,8 +62,6 @@ pub fn separating(case: Case, others: [Case]) -> List<Offer> {
     }
 
     tally = tallies.get(condition.feature) else Tally {}
-    prove is_tally(tallies.get(condition.feature), others, case, condition.feature)
-    prove tally.meeting(condition.test) == others.count(other => other.meets(condition))
     rules_out = others.size - tally.meeting(condition.test)
     prove rules_out == others.count(other => not other.meets(condition))
     if rules_out > 0 or others.is_empty() {
@@ -94,13 +92,7 @@ pub fn separating(case: Case, others: [Case]) -> List<Offer> {
     if case.features.has(name) { continue }
     condition = Condition(name, :missing)
     rules_out = tally.having
-    prove is_tally(tallies.get(name), others, case, name)
-    prove rules_out == others.count(other => not other.meets(condition))
     offers.push(Offer { condition, rules_out, is_enough: rules_out == others.size })
-  }
-
-  prove every other in others {
-    if meets_offers(other, offers) { other == case }
   }
 
   prove every other in others { covers_differences(offers, case, other) }

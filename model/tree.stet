@@ -191,7 +191,6 @@ fn Tree.last_rule_from(
   while matcher.first_applying(@exceptions[at][tried..]) is some(next) {
     invariant at < @rules.size and end_among(@rules, max(at + 1, untried), case) == at
     invariant matcher.is_for(@rules) and matcher.is_on(case)
-    invariant 0 <= tried <= @exceptions[at].size
     invariant every i, id in @exceptions[at] { (id < untried) == (i < tried) }
     decreases @rules.size - at
 
@@ -224,7 +223,6 @@ pub fn Tree.spots_after(
   for at, case in cases {
     invariant new_spots.size == at
       and every done in 0..at { new_spots[done] == revised.end(cases[done]) }
-    invariant matcher.is_for(revised.rules)
 
     proof ancestor_was_reached(@rules, id, @rules.size, case)
     is_moved = passed[spots[at]] == parent
