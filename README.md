@@ -128,7 +128,7 @@ A preview, an amendment, a withdrawal, forgetting and loading all take longer if
 
 **Forgetting**
 - The feature is removed from every approved case, and from the case that prompted each rule. Each keeps its other features, in their order.
-- No condition then holds a value of it, which means that each one on that feature is `is present` or `is missing`. In a withdrawn rule, each that held one becomes `is present`, in the same place.
+- No condition then holds a value of it, which means that each one on that feature is `is present` or `is missing`. In a withdrawn rule, each that held one becomes `is present`, in the same place. That those two never count as holding a value is only tested.
 - Nothing else about a rule changes, so `judge` gives the same case the same outcome as before. A condition that tests the feature still has its name, which is still saved.
 - Each approved case is replaced by its shorter form, with the same outcome and in the same order. Of those that become identical, the oldest is kept. No other case is approved.
 - It's accepted exactly when a stored case has the feature or a condition holds a value of it, no approved case would get another outcome without it, and only withdrawn rules hold a value of it. A refusal gives the first of those that fails, shows the oldest such case with its approved outcome or the oldest such rule, and changes nothing.
@@ -154,7 +154,7 @@ The proofs rest on the claims of Stet's own libraries, and are about calls that 
 ## What's only tested
 - The JSON of saved rules, cases and conditions, the order of the approved cases after loading an older file, and which decision a refused file is blamed on.
 - The form of each offer, such as `>=` and `<=` for a number, the order of offers that tie, that none is repeated, and that every feature is offered where nothing is approved yet.
-- Printing, including the refusals' messages, that the outline leaves out withdrawn rules, that no name, text or outcome can break a line, and that printing the outline ends.
+- Printing, including the refusals' messages, that the outline leaves out withdrawn rules, that no name, text or outcome can break a line or hide one of the four invisible characters, and that printing the outline ends.
 - That a program which imports the package can be released. test/release.sh releases one that makes every call, and slow/release_each_call.sh releases one for each call by itself.
 
 tests/model.tests compares whole sessions with a plain model, with and without saving and loading between the steps. test/large.stet runs 100,000 cases and times changing them all, test/forget_large.stet times forgetting a feature of as many, test/offers_large.stet times the offers for a long case, and test/wide_large.stet times moving cases past 5,000 long exceptions. test/wide_shapes.stet tries other kinds of exception. test/growth.stet checks which calls keep their speed as cases are approved, and test/long_cases.stet that none multiplies a case's length by their number.
