@@ -1,4 +1,4 @@
-fn having(names: [Str]) -> Case { Case.of(names.map(name => (name, Value.flag(true)))) }
+import ./flags { having }
 
 fn needing(names: [Str]) -> Rule {
   conditions = names.map(name => Condition(name, :present))

@@ -1,6 +1,4 @@
-import ./cases { Value }
-
-fn having(names: [Str]) -> Case { Case.of(names.map(name => (name, Value.flag(true)))) }
+import ./flags { having }
 
 fn Tree.attach_if(edit self, parent: RuleId, name: Str) -> RuleId {
   @attach(parent, [Condition(name, :present)], name, having([name]))

@@ -1,7 +1,8 @@
 // Checks that a call which is about one case doesn't slow down as more cases are approved. Only
 // finding offers, and testing a correction's conditions, have to look at the others.
 
-import ripple { Case, Condition, Refusal, Rules }
+import ripple { Case, Condition, Rules }
+import ./support/refusals { refusal_of }
 
 const few = 50
 const many = 50_000
@@ -49,11 +50,6 @@ fn Call.make(self, edit rules: Rules, known: Case, new: Case) -> Bool {
       refusal_of(() => _ = rules.correct(new, "odd", unmet)) is some(:not_met(_))
     }
   }
-}
-
-fn refusal_of(action: fn() fails Refusal) -> Refusal? {
-  action() catch refusal { return refusal }
-  none
 }
 
 // Takes the best of several rounds, so that a busy machine doesn't fail the test.

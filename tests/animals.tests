@@ -11,6 +11,9 @@ pub fn bat() -> Case { animal("fur", true, 0.02) }
 pub fn crow() -> Case { animal("feathers", true, 0.5) }
 pub fn emu() -> Case { animal("feathers", false, 40.0) }
 
+pub const saved_dog = `{"skin":"fur","flies":false,"kg":20}`
+pub const saved_crow = `{"skin":"feathers","flies":true,"kg":0.5}`
+
 pub fn flies() -> Condition { Condition("flies", :equals(:flag(true))) }
 pub fn has_skin(skin: Str) -> Condition { Condition("skin", :equals(:text(skin))) }
 

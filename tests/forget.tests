@@ -1,15 +1,11 @@
 import ripple { Case, Condition, Offer, Refusal, Rules }
-import ./labs { approval, change, is_treated, lab, reloaded, tsh }
+import ./labs { approval, change, is_treated, lab, patient, record, reloaded, tsh }
 
-fn patient(record: Str, level: ripple.Number, treated: Bool) -> Case {
-  Case.of([("record", :text(record)), ("tsh", :number(level)), ("treated", :flag(treated))])
-}
-
-const a: Case = patient("R-101", 2.0, false)
-const b: Case = patient("R-102", 6.0, false)
-const c: Case = patient("R-103", 7.0, true)
-const d: Case = patient("R-104", 3.0, false)
-const e: Case = patient("R-105", 2.0, false)
+const a: Case = patient("R-101", lab(2.0, false))
+const b: Case = patient("R-102", lab(6.0, false))
+const c: Case = patient("R-103", lab(7.0, true))
+const d: Case = patient("R-104", lab(3.0, false))
+const e: Case = patient("R-105", lab(2.0, false))
 const f: Case = lab(5.0, false)
 
 // Rule 1 is under the default, and 2 is under 1.
@@ -29,8 +25,6 @@ fn anonymous_rules() -> Rules {
   rules.forget("record")
   rules
 }
-
-fn is_record(record: Str) -> Condition { Condition("record", :equals(:text(record))) }
 
 test "a forgotten feature is gone from every list, and from the saved text" {
   rules = each(anonymous_rules(), reloaded(anonymous_rules()))
@@ -104,14 +98,14 @@ test "it's refused if an approved case needs the feature for its outcome, and sh
 
 test "it's refused if lacking the feature would give an approved case another outcome" {
   var rules = patient_rules()
-  _ = rules.correct(lab(1.0, false), "unlabeled", [Condition("record", :missing)])
+  _ = rules.correct(lab(1.0, false), "unlabeled", [record(:missing)])
   expect rules.forget("record") fails :disturbs(approval(a, "normal"))
 }
 
 test "cases with different outcomes can't be made identical" {
   var rules = patient_rules()
-  twin = patient("R-106", 2.0, false)
-  _ = rules.correct(twin, "recheck", [is_record("R-106")])
+  twin = patient("R-106", lab(2.0, false))
+  _ = rules.correct(twin, "recheck", [record(:equals(:text("R-106")))])
   expect rules.forget("record") fails :disturbs(approval(twin, "recheck"))
 
   // Once the case is taken back, its rule's condition still has the number.
@@ -119,7 +113,7 @@ test "cases with different outcomes can't be made identical" {
   expect rules.forget("record") fails :holds_value(3)
   rules.withdraw(3, [])
   rules.forget("record")
-  expect rules.all()[3].conditions == [Condition("record", :present)]
+  expect rules.all()[3].conditions == [record(:present)]
   expect rules.all()[3].cornerstone == lab(2.0, false)
   expect rules.forget("record") fails :no_such_feature("record")
   expect reloaded(rules) == rules
@@ -127,7 +121,7 @@ test "cases with different outcomes can't be made identical" {
 
 test "a case that keeps its outcome may move to another rule, and is protected there" {
   var rules = Rules("normal")
-  _ = rules.correct(b, "high", [Condition("record", :present), tsh(:at_most(6.0))])
+  _ = rules.correct(b, "high", [record(:present), tsh(:at_most(6.0))])
   _ = rules.correct(c, "high", [tsh(:above(4.5))])
   rules.approve(lab(6.0, false), "high")
   rules.forget("record")

@@ -1,18 +1,11 @@
 // Forgetting a feature whose values are in the rules' conditions.
 
 import ripple { Case, Condition, Rules, Test }
-import ./labs { approval, reloaded, tsh }
+import ./labs { approval, patient, record, reloaded, tsh, tsh_only }
 
-fn patient(record: Str, level: ripple.Number) -> Case {
-  Case.of([("record", :text(record)), ("tsh", :number(level))])
-}
-
-fn anonymous(level: ripple.Number) -> Case { Case.of([("tsh", :number(level))]) }
-fn record(test: Test) -> Condition { Condition("record", test) }
-
-const a: Case = patient("R-101", 2.0)
-const b: Case = patient("R-102", 6.0)
-const c: Case = patient("R-103", 0.1)
+const a: Case = patient("R-101", tsh_only(2.0))
+const b: Case = patient("R-102", tsh_only(6.0))
+const c: Case = patient("R-103", tsh_only(0.1))
 
 // Rule 1 holds B's record number.
 fn numbered_rules() -> Rules {
@@ -25,9 +18,9 @@ fn numbered_rules() -> Rules {
 fn expect_no_numbers(forgotten: Rules) {
   var rules = each(copy forgotten, reloaded(forgotten))
   expect not rules.to_json().contains("R-1")
-  expect rules.all()[1].is_withdrawn and rules.all()[1].cornerstone == anonymous(6.0)
+  expect rules.all()[1].is_withdrawn and rules.all()[1].cornerstone == tsh_only(6.0)
   expect rules.all()[1].conditions == [record(:present)]
-  expect rules.approved_at(0) == [anonymous(2.0), anonymous(6.0)]
+  expect rules.approved_at(0) == [tsh_only(2.0), tsh_only(6.0)]
   expect rules.forget("record") fails :no_such_feature("record")
 }
 
@@ -102,7 +95,7 @@ test "only the exact name is forgotten, and one that just looks like it prints d
   rules.approve(a, "normal")
   rules.approve(marked, "normal")
   rules.forget("record")
-  expect reloaded(rules).approved_at(0) == [anonymous(2.0), marked]
+  expect reloaded(rules).approved_at(0) == [tsh_only(2.0), marked]
   expect rules.to_json().contains("\"\u{feff}record\":\"R-104\"")
   expect "{rules.approved_at(0)[1]}" == `("\ufeffrecord" = "R-104", tsh = 3)`
 

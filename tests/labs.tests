@@ -1,9 +1,19 @@
-// The lab results that the tests of taking back, amending and withdrawing start from.
+// Lab results, rules about them, and small helpers that several files of tests share.
 
 import ripple { Approval, Case, Change, Condition, Rules, Test }
 
 pub fn lab(tsh: ripple.Number, treated: Bool) -> Case {
   Case.of([("tsh", :number(tsh)), ("treated", :flag(treated))])
+}
+
+pub fn tsh_only(tsh: ripple.Number) -> Case { Case.of([("tsh", :number(tsh))]) }
+
+// Returns the same results, with a record number as their first feature.
+pub fn patient(record: Str, results: Case) -> Case {
+  var case = Case.of([("record", :text(record))])
+  for name, value in results.features { case.features[name] = value }
+
+  case
 }
 
 pub const a: Case = lab(2.0, false)
@@ -15,6 +25,7 @@ pub const f: Case = lab(9.0, true)
 pub const g: Case = lab(5.0, false)
 
 pub fn tsh(test: Test) -> Condition { Condition("tsh", test) }
+pub fn record(test: Test) -> Condition { Condition("record", test) }
 pub fn is_treated() -> Condition { Condition("treated", :equals(:flag(true))) }
 
 // Rules 1 and 3 are under the default, 2 is under 1, and 4 is under 2.

@@ -2,6 +2,7 @@
 
 import random
 import ripple { Approval, Case, Change, Condition, Offer, Refusal, Rules, Test, Value }
+import /test/support/refusals { refusal_of }
 
 // A rule is known by the ids on the way to it, and all approved cases are in one list.
 data ModelRule {
@@ -248,11 +249,6 @@ fn draw_condition(edit rng: random.Rng) -> Condition {
     :above(limit),
   ]
   Condition(names[rng.below(names.size)], tests[rng.below(tests.size)])
-}
-
-fn refusal_of(action: fn() fails Refusal) -> Refusal? {
-  action() catch refusal { return refusal }
-  none
 }
 
 // Checks the offers for a case, and returns their conditions.

@@ -1,11 +1,8 @@
 // Files that were saved before rules could be amended.
 
 import ripple { Approval, Inconsistent, Refusal, Rules }
-import ./animals { bat, crow, dog, grown_rules }
+import ./animals { bat, crow, dog, grown_rules, saved_crow, saved_dog }
 import ./labs { b, change, e, lab_rules, tsh }
-
-const saved_dog = `{"skin":"fur","flies":false,"kg":20}`
-const saved_crow = `{"skin":"feathers","flies":true,"kg":0.5}`
 
 // What `grown_rules` and `lab_rules` were saved as.
 const old_file: Str = embed "old_animals.json"

@@ -1,9 +1,7 @@
 import json
 import ripple { Case, Condition, Inconsistent, Refusal, Rules }
-import ./animals { bat, crow, dog, emu, first_rules, grown_rules, has_skin }
+import ./animals { bat, crow, dog, emu, first_rules, grown_rules, saved_crow, saved_dog }
 
-const saved_dog = `{"skin":"fur","flies":false,"kg":20}`
-const saved_crow = `{"skin":"feathers","flies":true,"kg":0.5}`
 const saved_flies = `{"feature":"flies","test":{"equals":true}}`
 
 fn saved_first_rules() -> Text {
