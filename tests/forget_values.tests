@@ -3,15 +3,15 @@
 import ripple { Case, Condition, Rules, Test }
 import ./labs { approval, patient, record, reloaded, tsh, tsh_only }
 
-const a: Case = patient("R-101", tsh_only(2.0))
-const b: Case = patient("R-102", tsh_only(6.0))
-const c: Case = patient("R-103", tsh_only(0.1))
+const r101_tsh_2: Case = patient("R-101", tsh_only(2.0))
+const r102_tsh_6: Case = patient("R-102", tsh_only(6.0))
+const r103_tsh_0_1: Case = patient("R-103", tsh_only(0.1))
 
-// Rule 1 holds B's record number.
+// Rule 1 holds the record number R-102.
 fn numbered_rules() -> Rules {
   var rules = Rules("normal")
-  rules.approve(a, "normal")
-  _ = rules.correct(b, "high", [record(:equals(:text("R-102")))])
+  rules.approve(r101_tsh_2, "normal")
+  _ = rules.correct(r102_tsh_6, "high", [record(:equals(:text("R-102")))])
   rules
 }
 
@@ -26,8 +26,8 @@ fn expect_no_numbers(forgotten: Rules) {
 
 test "a record number is forgotten in a withdrawn rule's condition too" {
   var rules = numbered_rules()
-  expect rules.forget("record") fails :disturbs(approval(b, "high"))
-  rules.withdraw(1, [approval(b, "normal")])
+  expect rules.forget("record") fails :disturbs(approval(r102_tsh_6, "high"))
+  rules.withdraw(1, [approval(r102_tsh_6, "normal")])
   rules.forget("record")
   expect_no_numbers(rules)
 }
@@ -46,9 +46,9 @@ test "a saved file can be cleaned, though only a condition has the number" {
 test "it's refused while a rule that isn't withdrawn holds a value, and shows the oldest" {
   var rules = numbered_rules()
   conditions = [tsh(:below(0.4)), record(:differs(:text("R-101"))), record(:equals(:text("R-103")))]
-  _ = rules.correct(c, "low", conditions)
-  rules.take_back(b)
-  rules.take_back(c)
+  _ = rules.correct(r103_tsh_0_1, "low", conditions)
+  rules.take_back(r102_tsh_6)
+  rules.take_back(r103_tsh_0_1)
   saved = rules.to_json()
   expect rules.forget("record") fails :holds_value(1)
   expect rules.to_json() == saved
@@ -63,11 +63,11 @@ test "it's refused while a rule that isn't withdrawn holds a value, and shows th
 
 test "a rule that only asks for the feature to be present keeps its conditions" {
   var rules = numbered_rules()
-  rules.take_back(b)
+  rules.take_back(r102_tsh_6)
   rules.amend(1, [tsh(:above(4.5)), record(:present)], [])
   rules.forget("record")
   expect rules.all()[1].conditions == [tsh(:above(4.5)), record(:present)]
-  expect rules.judge(b) == "high"
+  expect rules.judge(r102_tsh_6) == "high"
   expect rules.forget("record") fails :no_such_feature("record")
 }
 
@@ -81,7 +81,7 @@ test "every comparison holds a value, even of a feature that no stored case has"
     :above(1.0),
   )
   var rules = numbered_rules()
-  rules.take_back(b)
+  rules.take_back(r102_tsh_6)
   rules.amend(1, [Condition("ward", :missing), Condition("ward", test)], [])
   expect rules.forget("ward") fails :holds_value(1)
   rules.withdraw(1, [])
@@ -92,7 +92,7 @@ test "every comparison holds a value, even of a feature that no stored case has"
 test "only the exact name is forgotten, and one that just looks like it prints differently" {
   marked = Case.of([("\u{feff}record", :text("R-104")), ("tsh", :number(3.0))])
   var rules = Rules("normal")
-  rules.approve(a, "normal")
+  rules.approve(r101_tsh_2, "normal")
   rules.approve(marked, "normal")
   rules.forget("record")
   expect reloaded(rules).approved_at(0) == [tsh_only(2.0), marked]

@@ -16,13 +16,14 @@ pub fn patient(record: Str, results: Case) -> Case {
   case
 }
 
-pub const a: Case = lab(2.0, false)
-pub const b: Case = lab(4.2, false)
-pub const c: Case = lab(6.0, false)
-pub const d: Case = lab(7.0, true)
-pub const e: Case = lab(4.3, true)
-pub const f: Case = lab(9.0, true)
-pub const g: Case = lab(5.0, false)
+// Each name gives the whole case, so `treated_4_3` is treated and has a tsh of 4.3.
+pub const untreated_2: Case = lab(2.0, false)
+pub const untreated_4_2: Case = lab(4.2, false)
+pub const untreated_6: Case = lab(6.0, false)
+pub const treated_7: Case = lab(7.0, true)
+pub const treated_4_3: Case = lab(4.3, true)
+pub const treated_9: Case = lab(9.0, true)
+pub const untreated_5: Case = lab(5.0, false)
 
 pub fn tsh(test: Test) -> Condition { Condition("tsh", test) }
 pub fn record(test: Test) -> Condition { Condition("record", test) }
@@ -31,13 +32,13 @@ pub fn is_treated() -> Condition { Condition("treated", :equals(:flag(true))) }
 // Rules 1 and 3 are under the default, 2 is under 1, and 4 is under 2.
 pub fn lab_rules() -> Rules {
   var rules = Rules("normal")
-  rules.approve(a, "normal")
-  rules.approve(b, "normal")
-  _ = rules.correct(c, "high", [tsh(:above(4.5))])
-  _ = rules.correct(d, "raise dose", [is_treated()])
-  _ = rules.correct(e, "recheck", [tsh(:at_least(4.3))])
-  _ = rules.correct(f, "high", [tsh(:at_least(9.0))])
-  rules.approve(g, "high")
+  rules.approve(untreated_2, "normal")
+  rules.approve(untreated_4_2, "normal")
+  _ = rules.correct(untreated_6, "high", [tsh(:above(4.5))])
+  _ = rules.correct(treated_7, "raise dose", [is_treated()])
+  _ = rules.correct(treated_4_3, "recheck", [tsh(:at_least(4.3))])
+  _ = rules.correct(treated_9, "high", [tsh(:at_least(9.0))])
+  rules.approve(untreated_5, "high")
   rules
 }
 

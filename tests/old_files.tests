@@ -2,7 +2,7 @@
 
 import ripple { Approval, Inconsistent, Refusal, Rules }
 import ./animals { bat, crow, dog, grown_rules, saved_crow, saved_dog }
-import ./labs { b, change, e, lab_rules, tsh }
+import ./labs { change, lab_rules, treated_4_3, tsh, untreated_4_2 }
 
 // What `grown_rules` and `lab_rules` were saved as.
 const old_file: Str = embed "old_animals.json"
@@ -23,12 +23,12 @@ test "an old file's corrected cases count as oldest, and then its other approval
   expect rules.all() == grown_rules().all()
 }
 
-test "the old lab results list the same cases, but E now counts as older than B" {
+test "the old lab results list the same cases, but the corrected ones now count as oldest" {
   rules = Rules.from_json(old_labs)
   expect rules.all() == lab_rules().all()
   for id in 0..5 { expect rules.approved_at(id) == lab_rules().approved_at(id) }
   expect rules.preview_amendment(1, [tsh(:above(4.0))])
-    == [change(e, "recheck", "raise dose"), change(b, "normal", "high")]
+    == [change(treated_4_3, "recheck", "raise dose"), change(untreated_4_2, "normal", "high")]
 }
 
 test "a corrected case is approved even if the file doesn't list it" {
