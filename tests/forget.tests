@@ -1,5 +1,7 @@
 import ripple { Case, Condition, Offer, Refusal, Rules }
-import ./labs { approval, change, is_treated, lab, patient, record, reloaded, tsh, untreated_5 }
+import ./labs {
+  approval, change, is_treated, lab, patient, record, reloaded, tsh, tsh_only, untreated_5,
+}
 
 const r101_untreated_2: Case = patient("R-101", lab(2.0, false))
 const r102_untreated_6: Case = patient("R-102", lab(6.0, false))
@@ -133,6 +135,21 @@ test "a case that keeps its outcome may move to another rule, and is protected t
     approval(lab(6.0, false), "high")
   )
   expect reloaded(rules) == rules
+}
+
+test "cases that lose their only feature become one with no features, which is still protected" {
+  blank = Case.of([])
+  var rules = Rules("normal")
+  for number in ["R-101", "R-102"] { rules.approve(patient(number, blank), "normal") }
+  rules.forget("record")
+  expect rules.to_json()
+    == `{"default_outcome":"normal","exceptions":[],"approvals":[{"case":{},"outcome":"normal"}]}`
+  expect rules.approved_at(0).map(case => "{case}") == ["()"]
+  expect rules.offers(tsh_only(6.0), "high") == [
+    Offer { condition: tsh(:at_least(6.0)), rules_out: 1, is_enough: true },
+    Offer { condition: tsh(:at_most(6.0)), rules_out: 1, is_enough: true },
+  ]
+  expect rules.correct(blank, "unknown", [tsh(:missing)]) fails :conflict(approval(blank, "normal"))
 }
 
 expect "{Refusal.no_such_feature("Record")}" == "no stored case has the feature Record"

@@ -102,3 +102,20 @@ test "only the exact name is forgotten, and one that just looks like it prints d
   rules.forget("\u{feff}record")
   expect not rules.to_json().contains("R-1")
 }
+
+test "a value in a rule that's beneath a withdrawn one is forgotten" {
+  var rules = Rules("normal")
+  urgent = patient("R-104", tsh_only(9.0))
+  expect rules.correct(r102_tsh_6, "high", [tsh(:above(4.5))]) == 1
+  expect rules.correct(urgent, "urgent", [record(:equals(:text("R-104")))]) == 2
+  expect rules.all()[2].parent == 1
+  rules.take_back(urgent)
+  expect rules.forget("record") fails :holds_value(2)
+
+  rules.withdraw(1, [approval(r102_tsh_6, "normal")])
+  rules.forget("record")
+  expect rules.all()[1].conditions == [tsh(:above(4.5))]
+  expect rules.all()[2].conditions == [record(:present)]
+  expect rules.all()[2].cornerstone == tsh_only(9.0)
+  expect not rules.to_json().contains("R-1")
+}

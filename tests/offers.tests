@@ -1,5 +1,6 @@
 import ripple { Approval, Case, Condition, Offer, Rules }
 import ./animals { animal, bat, crow, dog, first_rules, flies }
+import ./labs { lab, tsh_only }
 
 fn summary(offers: [Offer]) -> List<(Text, Int, Bool)> {
   offers.map(offer => ("{offer.condition}", Int(offer.rules_out), offer.is_enough))
@@ -20,6 +21,16 @@ test "the offers that rule out the most come first" {
     ("kg <= 0.5", 2, false),
     ("kg >= 0.5", 1, false),
   ]
+}
+
+test "a bound on a number also rules out the cases that have a text or a flag there" {
+  var rules = Rules("normal")
+  rules.approve(Case.of([("tsh", :text("6"))]), "normal")
+  rules.approve(Case.of([("tsh", :flag(true))]), "normal")
+  rules.approve(tsh_only(2.0), "normal")
+  rules.approve(lab(6.0, true), "normal")
+  expect summary(rules.offers(tsh_only(6.0), "high"))
+    == [("tsh >= 6", 3, false), ("tsh <= 6", 2, false), ("treated is missing", 1, false)]
 }
 
 test "lacking a feature can be what separates a case" {

@@ -53,3 +53,16 @@ test "a file whose corrections contradict each other is refused, with both cases
   expect "{Inconsistent { case: bat(), refusal: disturbed }}"
     == "the saved decision about {bat()} is refused: {disturbed}"
 }
+
+test "a feature can be forgotten in an old file, which is then saved in today's form" {
+  var rules = Rules.from_json(
+    `{"default_outcome":"normal","corrections":[{"case":{"record":"R-102","tsh":6},`
+      + `"outcome":"high","conditions":[{"feature":"tsh","test":{"above":4.5}}]}],`
+      + `"approvals":[{"case":{"record":"R-101","tsh":2},"outcome":"normal"}]}`
+  )
+  rules.forget("record")
+  expect rules.to_json()
+    == `{"default_outcome":"normal","exceptions":[{"parent":0,"case":{"tsh":6},"outcome":"high",`
+      + `"conditions":[{"feature":"tsh","test":{"above":4.5}}],"is_withdrawn":false}],`
+      + `"approvals":[{"case":{"tsh":6},"outcome":"high"},{"case":{"tsh":2},"outcome":"normal"}]}`
+}

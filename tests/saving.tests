@@ -1,6 +1,7 @@
 import json
 import ripple { Case, Condition, Inconsistent, Refusal, Rules }
 import ./animals { bat, crow, dog, emu, first_rules, grown_rules, saved_crow, saved_dog }
+import ./labs { tsh_only }
 
 const saved_flies = `{"feature":"flies","test":{"equals":true}}`
 
@@ -82,8 +83,44 @@ test "an exception that no call could have added is refused" {
 test "a file has either exceptions or corrections" {
   lists = each("", `"exceptions":null,`, `"exceptions":[],"corrections":[],`)
   expect Rules.from_json(`{"default_outcome":"a",` + lists + `"approvals":[]}`) fails json.Error {
+    path: "",
+    reason: "must have exceptions or corrections",
     ..,
   }
+}
+
+test "the one that it doesn't have may be null" {
+  lists = each(`"exceptions":[],"corrections":null,`, `"exceptions":null,"corrections":[],`)
+  expect Rules.from_json(`{"default_outcome":"a",` + lists + `"approvals":[]}`) == Rules("a")
+}
+
+// It doesn't say whether its rule is withdrawn, doesn't approve that rule's case, and approves
+// another case twice.
+fn written_by_hand() -> Text {
+  `{"default_outcome":"normal","exceptions":[{"parent":0,"case":{"tsh":6},"outcome":"high",`
+    + `"conditions":[{"feature":"tsh","test":{"above":4.5}}]}],"approvals":[`
+    + `{"case":{"tsh":2,"treated":false},"outcome":"normal"},{"case":{"tsh":3},"outcome":"normal"},`
+    + `{"case":{"treated":false,"tsh":2},"outcome":"normal"}]}`
+}
+
+test "a file that was written by hand loads, with or without a byte-order mark" {
+  rules = Rules.from_json("{each("", "\u{feff}")}{written_by_hand()}")
+  expect not rules.all()[1].is_withdrawn and rules.approved_at(1).is_empty()
+  expect rules.judge(tsh_only(6.0)) == "high"
+  expect "{rules.approved_at(0)}" == "[(tsh = 2, treated = false), (tsh = 3)]"
+}
+
+test "a file with a misnamed field is refused" {
+  edited = written_by_hand().replace(`"parent":0,`, `"parent":0,"withdrawn":true,`)
+  expect Rules.from_json(edited) fails json.Error { .. }
+}
+
+test "loading reads half of a surrogate pair as U+FFFD, so two approvals can become one" {
+  rules = Rules.from_json(
+    `{"default_outcome":"normal","exceptions":[],"approvals":[`
+      + `{"case":{"id":"\ud800"},"outcome":"normal"},{"case":{"id":"\ud801"},"outcome":"normal"}]}`
+  )
+  expect rules.approved_at(0) == [Case.of([("id", :text("\u{fffd}"))])]
 }
 
 test "a limit that isn't a finite number is refused" {
