@@ -92,7 +92,7 @@ pub fn Rules.forget(edit self, name: Str) fails Refusal {
 
   // The case that prompted a rule plays no part in judging, and nor does a withdrawn rule.
   prove every case: Case {
-    tree.end_among(forgotten(@all(), name), @all().size, case) == @spot(case)
+    tree.spot_among(forgotten(@all(), name), @all().size, case) == @spot(case)
   }
 
   @tree.forget(name)
@@ -141,7 +141,7 @@ fn Rules.approved_without(self, name: Str) -> Ledger fails Refusal {
     }
 
     proof if not case.features.has(name) {
-      tree.identical_cases_end_together(@all(), @all().size, case, shorter)
+      tree.identical_cases_have_one_spot(@all(), @all().size, case, shorter)
     }
 
     prove spot == @spot(shorter)

@@ -120,7 +120,7 @@ proof fn next_correction_is_accepted(next: Correction, rules: Rules, original: R
 
   claim is_next(next, rules, original)
 
-  tree.end_is_reached(all, all.size, next.case)
+  tree.spot_is_reached(all, all.size, next.case)
   tree.later_rules_are_ignored(rules.tree.rules, all, id, next.case)
   prove every other in rules.approved_near(next.case) { not other.meets_all(next.conditions) } by {
     approved_at_its_spot(rules, other)

@@ -115,7 +115,7 @@ data Revision { tree: Tree, cases: List<Case>, spots: List<RuleId>, changes: Lis
 spec fn Revision.is_of(self, rules: Rules) -> Bool {
   identical(@cases, rules.approved_cases())
     and @spots.size == @cases.size
-    and (every at, case in @cases { @spots[at] == @tree.end(case) })
+    and (every at, case in @cases { @spots[at] == @tree.spot(case) })
     and identical(@changes, rules.changes_under(@tree.rules))
 }
 

@@ -87,7 +87,7 @@ pub Refusal is Shown {
 pub type Rules { tree: Tree, approved: Ledger }
   claim @approved.at_rule.size == @tree.rules.size
   // Each approved case is kept once, at the rule where its reasoning ends.
-  claim every at, case in @approved.cases() { @tree.end(case) == @approved.spots[at] }
+  claim every at, case in @approved.cases() { @tree.spot(case) == @approved.spots[at] }
   claim every at, case in @approved.cases() { not @approved.cases()[..at].has(case) }
   claim are_proper(@tree.rules)
   // An id always means the same rule, and a withdrawal is for good.
@@ -152,7 +152,7 @@ pub spec fn Rules.adds_only(self, before: Rules, case: Case, outcome: Str) -> Bo
 }
 
 // The rule where the reasoning about a case ends.
-pub spec fn Rules.spot(self, case: Case) -> Int { @tree.end(case) }
+pub spec fn Rules.spot(self, case: Case) -> Int { @tree.spot(case) }
 
 // The approved cases whose reasoning ends at the same rule as this case's.
 pub spec fn Rules.approved_near(self, case: Case) -> [Case] { @approved.at_rule[@spot(case)].cases }
@@ -191,7 +191,7 @@ pub proof fn identical_cases_have_one_outcome(rules: Rules, a: Approval, b: Appr
   claim if a.case == b.case { a.outcome == b.outcome }
 
   if a.case == b.case {
-    tree.identical_cases_end_together(rules.tree.rules, rules.tree.rules.size, a.case, b.case)
+    tree.identical_cases_have_one_spot(rules.tree.rules, rules.tree.rules.size, a.case, b.case)
   }
 }
 
@@ -206,7 +206,7 @@ pub fn Rules.new(take default_outcome: Text) -> Rules {
 }
 
 // Returns the outcome that the rules give a case.
-pub fn Rules.judge(self, case: Case) -> Str { @tree.rules[@tree.last_rule(case)].outcome }
+pub fn Rules.judge(self, case: Case) -> Str { @tree.rules[@tree.find_spot(case)].outcome }
 
 // Returns the rules that applied to a case, from the default to the one that gave its outcome.
 pub fn Rules.explain(self, case: Case) -> List<RuleId> {
@@ -214,7 +214,7 @@ pub fn Rules.explain(self, case: Case) -> List<RuleId> {
   claim every id in result { case.meets_all(@all()[id].conditions) }
   claim every id in result { not @all()[id].is_withdrawn }
 
-  @tree.path_to(@tree.last_rule(case))
+  @tree.path_to(@tree.find_spot(case))
 }
 
 // Records that a case was judged rightly, so that no later correction can change its outcome.
@@ -238,7 +238,7 @@ pub fn Rules.approve(edit self, case: Case, outcome: Str) fails Refusal {
     }
   }
 
-  @approve_at(@tree.last_rule(case), case, outcome)
+  @approve_at(@tree.find_spot(case), case, outcome)
 }
 
 // Does what `approve` does, given the rule where the reasoning about the case ends.
@@ -279,7 +279,7 @@ pub fn Rules.take_back(edit self, case: Case) fails Refusal {
 
   proof approved_at_its_spot(self, case)
   proof cases.identical_to(case)
-  spot = @tree.last_rule(case)
+  spot = @tree.find_spot(case)
   position = @approved.at_rule[spot].find(case) else fail :not_approved
   @approved.remove(spot, position)
   prove every at, other in before {
@@ -319,7 +319,7 @@ pub fn Rules.offers(self, case: Case, outcome: Str) -> List<Offer> fails Refusal
 pub fn Rules.correct(edit self, case: Case, outcome: Str, conditions: [Condition]) -> RuleId
     fails Refusal {
   spec before = old self
-  spec ended_at = before.spot(case)
+  spec old_spot = before.spot(case)
   spec is_well_formed = before.is_correctable(case, outcome)
     and not conditions.is_empty()
     and case.meets_all(conditions)
@@ -339,7 +339,7 @@ pub fn Rules.correct(edit self, case: Case, outcome: Str, conditions: [Condition
   claim if fails :disturbs(shown) {
     @is_approved(shown.case, shown.outcome)
       and shown.outcome != outcome
-      and @spot(shown.case) == ended_at
+      and @spot(shown.case) == old_spot
       and shown.case.meets_all(conditions)
   }
 
@@ -370,7 +370,7 @@ pub fn Rules.correct(edit self, case: Case, outcome: Str, conditions: [Condition
 
   claim if succeeds {
     rule = @all()[result]
-    rule.parent == ended_at
+    rule.parent == old_spot
       and identical(rule.conditions, conditions)
       and rule.outcome == outcome
       and identical(rule.cornerstone, case)
@@ -380,7 +380,7 @@ pub fn Rules.correct(edit self, case: Case, outcome: Str, conditions: [Condition
   // It takes the cases that ended there and meet its conditions, and changes no other.
   claim if succeeds {
     every other: Case {
-      if before.spot(other) == ended_at and other.meets_all(conditions) {
+      if before.spot(other) == old_spot and other.meets_all(conditions) {
         @spot(other) == result and @judge(other) == outcome
       } else {
         @spot(other) == before.spot(other) and @judge(other) == before.judge(other)
@@ -421,7 +421,7 @@ fn Rules.spot_to_correct(self, case: Case, outcome: Str) -> RuleId fails Refusal
   claim if fails refusal { @is_obstacle(refusal, case, outcome) }
 
   proof approved_at_its_spot(self, case)
-  spot = @tree.last_rule(case)
+  spot = @tree.find_spot(case)
   given = @tree.rules[spot].outcome
   if given == outcome { fail :already_right }
   if @approved.at_rule[spot].has(case) { fail :conflict(Approval { case, outcome: given }) }
@@ -443,7 +443,7 @@ pub fn Rules.approved_at(self, id: RuleId) -> [Case] {
   // They're in the order of approval.
   claim identical(result, @approved_cases().filter(case => @spot(case) == id))
 
-  proof kept_where_they_end(@tree.rules, @approved_cases(), @approved.spots, id)
+  proof kept_at_their_spots(@tree.rules, @approved_cases(), @approved.spots, id)
   prove every case: Case {
     @approved.at_rule[id].cases.has(case) == (@approved_cases().has(case) and id == @spot(case))
   } by {

@@ -218,7 +218,7 @@ fn Rules.approve_all(edit self, take approvals: List<Approval>) fails Inconsiste
       not @approved_cases().has(each.case)
     }
 
-    spot = @tree.last_rule_by(edit matcher, each.case)
+    spot = @tree.find_spot_with_matcher(edit matcher, each.case)
     @approve_at(spot, each.case, each.outcome) catch refusal {
       fail Inconsistent { case: each.case, refusal }
     }

@@ -55,29 +55,30 @@ pub type Tree { pub readonly rules: List<Rule>, pub readonly exceptions: List<Li
     if rule.parent is some(parent) and @rules[parent].is_withdrawn { rule.is_withdrawn }
   }
 
-// Where the reasoning about a case ends if there are only the first `count` rules. A rule takes
-// over a case if it's an exception to the one that had the case so far, and it applies.
-pub spec fn end_among(rules: [Rule], count: Int, case: Case) -> Int {
+// A case's spot is the rule where the reasoning about it ends. This is its spot if there are only
+// the first `count` rules. A rule takes over a case if it's an exception to the one that had the
+// case so far, and it applies.
+pub spec fn spot_among(rules: [Rule], count: Int, case: Case) -> Int {
   claim result >= 0 and (result == 0 or result < min(count, rules.size))
   claim result == 0 or not rules[result].is_withdrawn
   decreases max(count, 0)
 
   if count <= 1 { return 0 }
-  so_far = end_among(rules, count - 1, case)
+  so_far = spot_among(rules, count - 1, case)
   newest = rules.get(count - 1) else return so_far
   if newest.parent == so_far and newest.applies_to(case) { count - 1 } else { so_far }
 }
 
 // Whether the reasoning about a case passes through a rule, or ends there.
 pub spec fn reaches(rules: [Rule], case: Case, id: Int) -> Bool {
-  end_among(rules, id + 1, case) == id
+  spot_among(rules, id + 1, case) == id
 }
 
-pub spec fn Tree.end(self, case: Case) -> Int { end_among(@rules, @rules.size, case) }
+pub spec fn Tree.spot(self, case: Case) -> Int { spot_among(@rules, @rules.size, case) }
 
 // The outcome that some rules give a case.
 pub spec fn outcome_by(rules: [Rule], case: Case) -> Text {
-  rule = rules.get(end_among(rules, rules.size, case)) else return ""
+  rule = rules.get(spot_among(rules, rules.size, case)) else return ""
   rule.outcome
 }
 
@@ -143,16 +144,16 @@ pub fn Tree.new(take default_outcome: Text) -> Tree {
   Tree { rules: [root], exceptions: [[]] }
 }
 
-// Returns the rule where the reasoning about a case ends: one that applies, while none of its
-// exceptions does. The oldest exception that applies is followed, so a new rule can never take a
-// case away from an older one beside it.
-pub fn Tree.last_rule(self, case: Case) -> RuleId {
-  claim result == @end(case)
+// Returns a case's spot: a rule that applies, while none of its exceptions does. The oldest
+// exception that applies is followed, so a new rule can never take a case away from an older one
+// beside it.
+pub fn Tree.find_spot(self, case: Case) -> RuleId {
+  claim result == @spot(case)
   claim terminates
 
   var at: RuleId = 0
   while @exceptions[at].first_where(id => @rules[id].applies_to(case)) is some(next) {
-    invariant at < @rules.size and end_among(@rules, at + 1, case) == at
+    invariant at < @rules.size and spot_among(@rules, at + 1, case) == at
     decreases @rules.size - at
 
     proof stays_at(@rules, case, at, at + 1, next)
@@ -163,18 +164,19 @@ pub fn Tree.last_rule(self, case: Case) -> RuleId {
   at
 }
 
-// Does what `last_rule` does, for a caller that has many cases to judge.
-pub fn Tree.last_rule_by(self, edit matcher: Matcher, case: Case) -> RuleId {
+// Returns the same rule as `find_spot`. A Matcher takes a pass over all of the rules to make, so
+// this is for a caller that has many cases to judge.
+pub fn Tree.find_spot_with_matcher(self, edit matcher: Matcher, case: Case) -> RuleId {
   proved require matcher.is_for(@rules)
-  claim result == @end(case) and matcher.is_for(@rules)
+  claim result == @spot(case) and matcher.is_for(@rules)
   claim terminates
 
-  @last_rule_from(edit matcher, 0, 1, case)
+  @resume_finding_spot(edit matcher, 0, 1, case)
 }
 
 // Carries on with reasoning that has got to the rule `start`, and has tried every rule before
 // `untried`.
-fn Tree.last_rule_from(
+fn Tree.resume_finding_spot(
   self,
   edit matcher: Matcher,
   start: RuleId,
@@ -182,14 +184,14 @@ fn Tree.last_rule_from(
   case: Case,
 ) -> RuleId {
   proved require matcher.is_for(@rules)
-  proved require 1 <= untried <= @rules.size and end_among(@rules, untried, case) == start
-  claim result == @end(case) and matcher.is_for(@rules)
+  proved require 1 <= untried <= @rules.size and spot_among(@rules, untried, case) == start
+  claim result == @spot(case) and matcher.is_for(@rules)
   claim terminates
 
   matcher.turn_to(case)
   var at = start, tried = @exceptions[start].partition_point(id => id < untried)
   while matcher.first_applying(@exceptions[at][tried..]) is some(next) {
-    invariant at < @rules.size and end_among(@rules, max(at + 1, untried), case) == at
+    invariant at < @rules.size and spot_among(@rules, max(at + 1, untried), case) == at
     invariant matcher.is_for(@rules) and matcher.is_on(case)
     invariant every i, id in @exceptions[at] { (id < untried) == (i < tried) }
     decreases @rules.size - at
@@ -203,9 +205,9 @@ fn Tree.last_rule_from(
   at
 }
 
-// Returns where each case ends in `revised`, given the `spots` where they end in this tree. The two
-// differ only in which cases the rule `id` takes, so a case is judged again only if it gains or
-// loses that rule, and only from there on.
+// Returns each case's spot in `revised`, given their `spots` in this tree. The two differ only in
+// which cases the rule `id` takes, so a case is judged again only if it gains or loses that rule,
+// and only from there on.
 pub fn Tree.spots_after(
   self,
   revised: Tree,
@@ -214,15 +216,15 @@ pub fn Tree.spots_after(
   spots: [RuleId],
 ) -> List<RuleId> {
   proved require is_revision(@rules, revised.rules, id)
-  proved require spots.size == cases.size and every at, case in cases { spots[at] == @end(case) }
-  claim result.size == cases.size and every at, case in cases { result[at] == revised.end(case) }
+  proved require spots.size == cases.size and every at, case in cases { spots[at] == @spot(case) }
+  claim result.size == cases.size and every at, case in cases { result[at] == revised.spot(case) }
 
   parent = @rules[id].parent else panic("only the default has no parent")
   passed = @ancestors_among(id)
   var new_spots = List<RuleId>(), matcher = Matcher(revised.rules)
   for at, case in cases {
     invariant new_spots.size == at
-      and every done in 0..at { new_spots[done] == revised.end(cases[done]) }
+      and every done in 0..at { new_spots[done] == revised.spot(cases[done]) }
 
     proof ancestor_was_reached(@rules, id, @rules.size, case)
     is_moved = passed[spots[at]] == parent
@@ -235,7 +237,7 @@ pub fn Tree.spots_after(
       case,
     )
     new_spots.push(
-      if is_moved { revised.last_rule_from(edit matcher, parent, id, case) } else { spots[at] }
+      if is_moved { revised.resume_finding_spot(edit matcher, parent, id, case) } else { spots[at] }
     )
   }
 
@@ -323,7 +325,7 @@ pub fn Tree.watches(self, name: Str) -> List<Watch> {
   watches
 }
 
-// Returns where a case that ended at `spot` ends once it's `shorter` by a feature. It's judged
+// Returns the new spot of a case that was at `spot`, once it's `shorter` by a feature. It's judged
 // again only if a rule on its way tests that feature, or has an exception that lacking it
 // satisfies.
 pub fn Tree.spot_without(
@@ -338,16 +340,18 @@ pub fn Tree.spot_without(
   proved require matcher.is_for(@rules)
   claim result < @rules.size and matcher.is_for(@rules)
   claim every case: Case {
-    if @end(case) == spot and identical(shorter, shortened(case, name)) { result == @end(shorter) }
+    if @spot(case) == spot and identical(shorter, shortened(case, name)) {
+      result == @spot(shorter)
+    }
   }
 
   claim terminates
 
   prove every case: Case {
-    if @end(case) == spot
+    if @spot(case) == spot
         and identical(shorter, shortened(case, name))
         and is_undisturbed(@rules, name, shorter, spot) {
-      @end(shorter) == spot
+      @spot(shorter) == spot
     }
   } by {
     undisturbed_case_stays(@rules, name, @rules.size, case)
@@ -364,7 +368,7 @@ pub fn Tree.spot_without(
     decreases at
 
     if @rules[at].tests(name) or matcher.first_applying(watches[at].lacking) is not none {
-      return @last_rule_by(edit matcher, shorter)
+      return @find_spot_with_matcher(edit matcher, shorter)
     }
 
     at = watches[at].above else return spot
@@ -387,8 +391,8 @@ pub fn Tree.attach(
     old @rules + [Rule { parent, conditions, outcome, cornerstone, is_withdrawn }],
   )
   claim every case: Case {
-    was = (old self).end(case)
-    @end(case) == if was == parent and @rules[result].applies_to(case) { result } else { was }
+    was = (old self).spot(case)
+    @spot(case) == if was == parent and @rules[result].applies_to(case) { result } else { was }
   }
 
   id = @rules.size
@@ -457,7 +461,7 @@ pub fn Tree.path_to(self, id: RuleId) -> List<RuleId> {
   require id < @rules.size
   claim @is_path(result) and result.last() == id
   claim every case: Case {
-    if @end(case) == id {
+    if @spot(case) == id {
       every step in result { case.meets_all(@rules[step].conditions) }
     }
   }
@@ -465,9 +469,9 @@ pub fn Tree.path_to(self, id: RuleId) -> List<RuleId> {
   claim terminates
 
   prove every case: Case {
-    if @end(case) == id { reaches(@rules, case, id) }
+    if @spot(case) == id { reaches(@rules, case, id) }
   } by {
-    end_is_reached(@rules, @rules.size, case)
+    spot_is_reached(@rules, @rules.size, case)
   }
 
   var path: List<RuleId> = [id], at = id
@@ -477,7 +481,7 @@ pub fn Tree.path_to(self, id: RuleId) -> List<RuleId> {
     // The path is built upward, so each rule is followed by its parent until it's reversed.
     invariant every i in 1..path.size { @rules[path[i - 1]].parent == path[i] }
     invariant every case: Case {
-      if @end(case) == id {
+      if @spot(case) == id {
         every step in path { reaches(@rules, case, step) }
       }
     }
@@ -520,10 +524,10 @@ pub fn Tree.outline(self) -> Text {
 }
 
 proof fn stays_at(rules: [Rule], case: Case, at: Int, untried: Int, count: Int) {
-  require 1 <= untried <= count <= rules.size and end_among(rules, untried, case) == at
+  require 1 <= untried <= count <= rules.size and spot_among(rules, untried, case) == at
   require every id in untried..count { not (rules[id].parent == at and rules[id].applies_to(case)) }
 
-  claim end_among(rules, count, case) == at
+  claim spot_among(rules, count, case) == at
   decreases count
 
   if count > untried { stays_at(rules, case, at, untried, count - 1) }
@@ -542,7 +546,8 @@ spec fn ancestor_among(rules: [Rule], count: Int, id: Int) -> Int {
 
 proof fn ancestor_was_reached(rules: [Rule], count: Int, more: Int, case: Case) {
   require 1 <= count <= more
-  claim ancestor_among(rules, count, end_among(rules, more, case)) == end_among(rules, count, case)
+  claim ancestor_among(rules, count, spot_among(rules, more, case))
+    == spot_among(rules, count, case)
   decreases more
 
   if more > count { ancestor_was_reached(rules, count, more - 1, case) }
@@ -553,10 +558,10 @@ proof fn ancestor_was_reached(rules: [Rule], count: Int, more: Int, case: Case) 
 proof fn revision_is_local(before: [Rule], after: [Rule], id: Int, count: Int, case: Case) {
   require is_revision(before, after, id)
   require count <= id
-    or before[id].parent != end_among(before, id, case)
+    or before[id].parent != spot_among(before, id, case)
     or before[id].applies_to(case) == after[id].applies_to(case)
 
-  claim end_among(before, count, case) == end_among(after, count, case)
+  claim spot_among(before, count, case) == spot_among(after, count, case)
   decreases max(count, 0)
 
   if count > 1 { revision_is_local(before, after, id, count - 1, case) }
@@ -566,25 +571,25 @@ proof fn undisturbed_case_stays(rules: [Rule], name: Str, count: Int, case: Case
   spec shorter = shortened(case, name)
 
   require count <= rules.size and name.size <= Size.max_items()
-  require is_undisturbed(rules, name, shorter, end_among(rules, count, case))
+  require is_undisturbed(rules, name, shorter, spot_among(rules, count, case))
 
-  claim end_among(rules, count, shorter) == end_among(rules, count, case)
+  claim spot_among(rules, count, shorter) == spot_among(rules, count, case)
 
   decreases max(count, 0)
 
   if count > 1 { undisturbed_case_stays(rules, name, count - 1, case) }
 }
 
-pub proof fn end_is_reached(rules: [Rule], count: Int, case: Case) {
-  claim reaches(rules, case, end_among(rules, count, case))
+pub proof fn spot_is_reached(rules: [Rule], count: Int, case: Case) {
+  claim reaches(rules, case, spot_among(rules, count, case))
   decreases max(count, 0)
 
-  if count > 1 { end_is_reached(rules, count - 1, case) }
+  if count > 1 { spot_is_reached(rules, count - 1, case) }
 }
 
 pub proof fn later_rules_are_ignored(first: [Rule], rules: [Rule], count: Int, case: Case) {
   require count <= first.size <= rules.size and identical(first, rules[..first.size])
-  claim end_among(first, count, case) == end_among(rules, count, case)
+  claim spot_among(first, count, case) == spot_among(rules, count, case)
   decreases max(count, 0)
 
   if count > 1 { later_rules_are_ignored(first, rules, count - 1, case) }
@@ -592,16 +597,16 @@ pub proof fn later_rules_are_ignored(first: [Rule], rules: [Rule], count: Int, c
 
 pub proof fn later_rules_only_go_further(rules: [Rule], count: Int, more: Int, case: Case) {
   require 1 <= count <= more
-  claim end_among(rules, count, case) <= end_among(rules, more, case)
+  claim spot_among(rules, count, case) <= spot_among(rules, more, case)
   decreases more
 
   if more > count { later_rules_only_go_further(rules, count, more - 1, case) }
 }
 
-pub proof fn identical_cases_end_together(rules: [Rule], count: Int, a: Case, b: Case) {
+pub proof fn identical_cases_have_one_spot(rules: [Rule], count: Int, a: Case, b: Case) {
   require a == b
-  claim end_among(rules, count, a) == end_among(rules, count, b)
+  claim spot_among(rules, count, a) == spot_among(rules, count, b)
   decreases max(count, 0)
 
-  if count > 1 { identical_cases_end_together(rules, count - 1, a, b) }
+  if count > 1 { identical_cases_have_one_spot(rules, count - 1, a, b) }
 }

@@ -10,7 +10,7 @@ proof fn approved_at_its_spot(rules: Rules, case: Case) {
   prove every other: Case {
     if other == case { rules.spot(other) == rules.spot(case) }
   } by {
-    tree.identical_cases_end_together(rules.tree.rules, rules.tree.rules.size, other, case)
+    tree.identical_cases_have_one_spot(rules.tree.rules, rules.tree.rules.size, other, case)
   }
 
   prove every id, set in rules.approved.at_rule {
@@ -48,21 +48,21 @@ proof fn identical_cases_share_a_spot(rules: Rules) {
       if a == b { rules.spot(a) == rules.spot(b) }
     }
   } by {
-    tree.identical_cases_end_together(rules.tree.rules, rules.tree.rules.size, a, b)
+    tree.identical_cases_have_one_spot(rules.tree.rules, rules.tree.rules.size, a, b)
   }
 }
 
-proof fn kept_where_they_end(rules: [Rule], cases: [Case], spots: [RuleId], id: Int) {
+proof fn kept_at_their_spots(rules: [Rule], cases: [Case], spots: [RuleId], id: Int) {
   require cases.size == spots.size
-  require every at, case in cases { tree.end_among(rules, rules.size, case) == spots[at] }
+  require every at, case in cases { tree.spot_among(rules, rules.size, case) == spots[at] }
   claim identical(
     ledger.kept_at(cases, spots, id),
-    cases.filter(case => tree.end_among(rules, rules.size, case) == id),
+    cases.filter(case => tree.spot_among(rules, rules.size, case) == id),
   )
   decreases cases.size
 
   if cases.size > 0 {
-    kept_where_they_end(rules, cases[..cases.size - 1], spots[..spots.size - 1], id)
+    kept_at_their_spots(rules, cases[..cases.size - 1], spots[..spots.size - 1], id)
   }
 }
 
