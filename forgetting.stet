@@ -4,7 +4,7 @@
 part of ripple
 
 // Whether any stored case has this feature, or any condition holds a value of it.
-pub spec fn Rules.has_feature(self, name: Str) -> Bool {
+pub spec fn Rules.has_something_to_forget(self, name: Str) -> Bool {
   (any case in @approved_cases() { case.features.has(name) })
     or (any rule in @all() { rule.cornerstone is some(case) and case.features.has(name) })
     or any rule in @all() { holds_value(rule, name) }
@@ -12,7 +12,7 @@ pub spec fn Rules.has_feature(self, name: Str) -> Bool {
 
 // Why this feature can't be forgotten.
 pub spec fn Rules.forgetting_refusal(self, name: Str) -> Refusal? {
-  if not @has_feature(name) { return :no_such_feature(name) }
+  if not @has_something_to_forget(name) { return :no_such_feature(name) }
   if @approved_cases().first_where(each => needs(@all(), each, name)) is some(case) {
     return :disturbs(Approval { case, outcome: outcome_by(@all(), case) })
   }
@@ -27,8 +27,7 @@ pub spec fn needs(rules: [Rule], case: Case, name: Str) -> Bool {
 
 // The same cases without a feature, and with only the first of those that are then identical.
 pub spec fn merged(cases: [Case], name: Str) -> [Case] {
-  // Every real name fits. An importer's release doesn't infer that through a recursion.
-  require name.size <= Size.max_items()
+  require is_real_name(name)
 
   case = cases.last() else return []
   earlier = merged(cases[..cases.size - 1], name)
@@ -52,8 +51,11 @@ pub fn Rules.forget(edit self, name: Str) fails Refusal {
     identical(@approved_cases(), merged(before.approved_cases(), name))
   }
 
-  // The feature is gone, no approval is lost or made up, and no case is judged differently.
-  claim if succeeds { not @has_feature(name) }
+  // The feature is gone.
+  claim if succeeds { not @has_something_to_forget(name) }
+
+  // This isn't a repeat. The claims above share `holds_value` with the code, so they'd still hold
+  // if it overlooked a test such as `:differs`. This one spells out the tests that may be left.
   claim if succeeds {
     every rule in @all() {
       every condition in rule.conditions {
@@ -62,6 +64,7 @@ pub fn Rules.forget(edit self, name: Str) fails Refusal {
     }
   }
 
+  // No approval is lost or made up, and no case is judged differently.
   claim if succeeds {
     every case in before.approved_cases() {
       @is_approved(shortened(case, name), before.judge(case))
@@ -82,7 +85,7 @@ pub fn Rules.forget(edit self, name: Str) fails Refusal {
     @spot(case) == before.spot(case) and @judge(case) == before.judge(case)
   }
 
-  if not @stores(name) { fail :no_such_feature(name) }
+  if not @finds_something_to_forget(name) { fail :no_such_feature(name) }
   approved = @approved_without(name)
   if @tree.rules.find_where(rule => not rule.is_withdrawn and holds_value(rule, name)) is some(id) {
     fail :holds_value(id)
@@ -99,8 +102,8 @@ pub fn Rules.forget(edit self, name: Str) fails Refusal {
   @approved = approved
 }
 
-fn Rules.stores(self, name: Str) -> Bool {
-  claim result == @has_feature(name)
+fn Rules.finds_something_to_forget(self, name: Str) -> Bool {
+  claim result == @has_something_to_forget(name)
 
   @tree.rules.any(rule => rule.cornerstone is some(case) and case.features.has(name))
     or @tree.rules.any(rule => holds_value(rule, name))
@@ -158,7 +161,7 @@ fn Rules.approved_without(self, name: Str) -> Ledger fails Refusal {
 proof fn merged_cases(all: [Case], name: Str) {
   spec rest = merged(all, name)
 
-  require name.size <= Size.max_items()
+  require is_real_name(name)
 
   claim every at, case in rest { not rest[..at].has(case) }
   claim every case in all { rest.has(shortened(case, name)) }

@@ -9,7 +9,7 @@ must only panic explicitly
 
 import json { Json }
 import ./model/case_set { CaseSet }
-import ./model/cases { shortened }
+import ./model/cases { is_real_name, shortened }
 import ./model/ledger { Ledger }
 import ./model/matcher { Matcher }
 import ./model/offers { covers_differences, is_best_first, separating }

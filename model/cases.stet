@@ -41,6 +41,11 @@ pub fn Case.of(features: [(Str, Value)]) -> Case fails RepeatedFeature {
   case
 }
 
+// Whether a name is short enough for code to hold, as every name that a caller can give is. A spec
+// function or a lemma that recurses has to require this before it passes a name to code. The
+// package's own proof would infer it, but an importer's release doesn't, and would fail.
+pub spec fn is_real_name(name: Str) -> Bool { name.size <= Size.max_items() }
+
 // Returns a case without the feature of this name, and with its others in their order.
 pub fn shortened(case: Case, name: Str) -> Case {
   claim identical(
@@ -85,6 +90,11 @@ pub spec fn Condition.is_true_of(self, case: Case) -> Bool {
     :at_most(limit) => found is some(:number(number)) and not (limit < number)
     :at_least(limit) => found is some(:number(number)) and not (limit > number)
   }
+}
+
+// Whether this compares the feature with a value, which is then saved with the condition.
+internal fn Condition.holds_value(self, name: Str) -> Bool {
+  @feature == name and @test is not :present | :missing
 }
 
 pub fn Case.meets(self, condition: Condition) -> Bool {

@@ -2,7 +2,7 @@
 
 part tree/spots, tree/revising_shortcut, tree/forgetting_shortcut, tree/outline
 
-import ./cases { Case, Condition, shortened }
+import ./cases { Case, Condition, is_real_name, shortened }
 import ./matcher { Matcher }
 import ./printing { label }
 
@@ -24,13 +24,10 @@ internal fn Rule.applies_to(self, case: Case) -> Bool {
   not @is_withdrawn and case.meets_all(@conditions)
 }
 
-// Whether a condition compares this feature with something, which is then saved with it.
-fn compares(condition: Condition, name: Str) -> Bool {
-  condition.feature == name and condition.test is not :present | :missing
-}
-
+// Whether any of a rule's conditions holds a value of this feature. This isn't a method, since
+// the package's users would then see it on a Rule.
 pub fn holds_value(rule: Rule, name: Str) -> Bool {
-  rule.conditions.any(condition => compares(condition, name))
+  rule.conditions.any(condition => condition.holds_value(name))
 }
 
 // `exceptions[id]` lists the rules whose parent is `id`, oldest first. Both lists are flat, so a
@@ -79,7 +76,7 @@ pub spec fn forgotten(rules: [Rule], name: Str) -> [Rule] {
 pub spec fn blanked(conditions: [Condition], name: Str) -> [Condition] {
   conditions.map(condition => Condition {
     ..condition,
-    test: if compares(condition, name) { :present } else { condition.test },
+    test: if condition.holds_value(name) { :present } else { condition.test },
   })
 }
 
@@ -169,6 +166,6 @@ fn blank(edit conditions: List<Condition>, name: Str) {
   claim identical(conditions, blanked(old conditions, name))
 
   for edit condition in conditions {
-    if compares(condition, name) { condition.test = :present }
+    if condition.holds_value(name) { condition.test = :present }
   }
 }

@@ -25,18 +25,17 @@ pub spec fn are_watches(watches: [Watch], rules: [Rule], name: Str) -> Bool {
       })
       and (if watch.above is some(above) { above < id })
       and every shorter: Case {
-        if is_undisturbed(rules, name, shorter, watch.above) {
-          is_undisturbed(rules, name, shorter, rules[id].parent)
+        if is_path_unaffected(rules, name, shorter, watch.above) {
+          is_path_unaffected(rules, name, shorter, rules[id].parent)
         }
       }
   }
 }
 
-// Whether no rule on the way to `last` tests the feature, or has an exception that asks for it to
-// be missing and applies to `shorter`.
-pub spec fn is_undisturbed(rules: [Rule], name: Str, shorter: Case, last: RuleId?) -> Bool {
-  // Every real name fits. An importer's release doesn't infer that through a recursion.
-  require name.size <= Size.max_items()
+// Whether losing the feature makes no difference on the path to the rule `last`. No rule on it
+// tests the feature, or has an exception that asks for it to be missing and applies to `shorter`.
+pub spec fn is_path_unaffected(rules: [Rule], name: Str, shorter: Case, last: RuleId?) -> Bool {
+  require is_real_name(name)
   decreases if last is some(id) { id + 1 } else { 0 }
 
   id = last else return true
@@ -46,7 +45,7 @@ pub spec fn is_undisturbed(rules: [Rule], name: Str, shorter: Case, last: RuleId
       not (other.parent == id and other.asks_to_lack(name) and other.applies_to(shorter))
     })
     and if rule.parent is some(parent) {
-      parent < id and is_undisturbed(rules, name, shorter, parent)
+      parent < id and is_path_unaffected(rules, name, shorter, parent)
     }
 }
 
@@ -97,19 +96,19 @@ pub fn Tree.spot_without(
   prove every case: Case {
     if @spot(case) == spot
         and identical(shorter, shortened(case, name))
-        and is_undisturbed(@rules, name, shorter, spot) {
+        and is_path_unaffected(@rules, name, shorter, spot) {
       @spot(shorter) == spot
     }
   } by {
-    undisturbed_case_stays(@rules, name, @rules.size, case)
+    unaffected_case_keeps_its_spot(@rules, name, @rules.size, case)
   }
 
   matcher.turn_to(shorter)
   var at = spot
   loop {
     invariant at < @rules.size and matcher.is_for(@rules) and matcher.is_on(shorter)
-    invariant if is_undisturbed(@rules, name, shorter, at) {
-      is_undisturbed(@rules, name, shorter, spot)
+    invariant if is_path_unaffected(@rules, name, shorter, at) {
+      is_path_unaffected(@rules, name, shorter, spot)
     }
 
     decreases at
@@ -122,15 +121,15 @@ pub fn Tree.spot_without(
   }
 }
 
-proof fn undisturbed_case_stays(rules: [Rule], name: Str, count: Int, case: Case) {
+proof fn unaffected_case_keeps_its_spot(rules: [Rule], name: Str, count: Int, case: Case) {
   spec shorter = shortened(case, name)
 
-  require count <= rules.size and name.size <= Size.max_items()
-  require is_undisturbed(rules, name, shorter, spot_among(rules, count, case))
+  require count <= rules.size and is_real_name(name)
+  require is_path_unaffected(rules, name, shorter, spot_among(rules, count, case))
 
   claim spot_among(rules, count, shorter) == spot_among(rules, count, case)
 
   decreases max(count, 0)
 
-  if count > 1 { undisturbed_case_stays(rules, name, count - 1, case) }
+  if count > 1 { unaffected_case_keeps_its_spot(rules, name, count - 1, case) }
 }
