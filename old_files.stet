@@ -1,9 +1,51 @@
-// Loads the corrections in a file from before rules could be amended. They're made again, and get
-// the same checks as the expert did.
+// Loads a file from before rules could be amended. Its corrections are made again, and get the same
+// checks as the expert did.
 
 part of ripple
 
+data OldDecisions {
+  default_outcome: Text,
+  corrections: List<Correction>,
+  approvals: List<Approval>,
+}
+
+// It stands for an exception, whose parent is found by making it again, and for an approval.
 data Correction { case: Case, outcome: Text, conditions: List<Condition> }
+
+// The approvals that these corrections make.
+spec fn approvals_by(corrections: [Correction]) -> [Approval] {
+  corrections.map(each => Approval { case: each.case, outcome: each.outcome })
+}
+
+// Whether these are the decisions behind the rules, with none left out and none made up.
+spec fn OldDecisions.describes(self, rules: Rules) -> Bool {
+  @default_outcome == rules.tree.rules[0].outcome
+    and made(@corrections, rules.tree.rules)
+    and rules.approves_just(approvals_by(@corrections) + @approvals)
+}
+
+fn OldDecisions.replay(take self) -> Rules fails Inconsistent {
+  claim if succeeds { @describes(result) }
+
+  // What was saved always loads, as the same tree.
+  claim every original: Rules {
+    if @describes(original) and original.is_as_corrected() {
+      succeeds and identical(result.all(), original.all())
+    }
+  }
+
+  var rules = replay_corrections(@default_outcome, @corrections)
+  prove every original: Rules {
+    if @describes(original) and original.is_as_corrected() {
+      every each in @approvals { rules.judge(each.case) == each.outcome }
+    }
+  } by {
+    saved_approvals_are_right(approvals_by(@corrections) + @approvals, original, rules)
+  }
+
+  rules.approve_all(take @approvals)
+  rules
+}
 
 // Whether the case that prompted each exception still ends there, as it always did in those files.
 spec fn Rules.is_as_corrected(self) -> Bool {
@@ -28,23 +70,12 @@ spec fn made(corrections: [Correction], rules: [Rule]) -> Bool {
   }
 }
 
-spec fn corrects(corrections: [Correction], case: Case, outcome: Str) -> Bool {
-  any each in corrections { each.case == case and each.outcome == outcome }
-}
-
 fn replay_corrections(default_outcome: Str, corrections: [Correction]) -> Rules fails Inconsistent {
   claim if succeeds {
     result.all()[0].outcome == default_outcome and made(corrections, result.all())
   }
 
-  claim if succeeds {
-    every case: Case {
-      every outcome: Text {
-        result.is_approved(case, outcome) == corrects(corrections, case, outcome)
-      }
-    }
-  }
-
+  claim if succeeds { result.approves_just(approvals_by(corrections)) }
   claim every original: Rules {
     if grew(default_outcome, corrections, original) {
       succeeds and identical(result.tree.rules, original.tree.rules)
@@ -57,12 +88,7 @@ fn replay_corrections(default_outcome: Str, corrections: [Correction]) -> Rules 
       and made(corrections[..at], rules.tree.rules)
 
     // So far, just the corrected cases are approved.
-    invariant every case: Case {
-      every outcome: Text {
-        rules.is_approved(case, outcome) == corrects(corrections[..at], case, outcome)
-      }
-    }
-
+    invariant rules.approves_just(approvals_by(corrections[..at]))
     invariant every original: Rules {
       if grew(default_outcome, corrections, original) { is_start_of(rules, original) }
     }
@@ -76,8 +102,8 @@ fn replay_corrections(default_outcome: Str, corrections: [Correction]) -> Rules 
     // This pass adds one correction to those made so far. Saying so keeps the search short.
     prove every case: Case {
       every outcome: Text {
-        corrects(corrections[..at + 1], case, outcome)
-          == (corrects(corrections[..at], case, outcome)
+        approves(approvals_by(corrections[..at + 1]), case, outcome)
+          == (approves(approvals_by(corrections[..at]), case, outcome)
             or (case == each.case and outcome == each.outcome))
       }
     }

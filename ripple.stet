@@ -2,7 +2,7 @@
 
 pub module
 
-part revising, forgetting, saving, old_files, proofs/approvals
+part revising, forgetting, saving, old_files, file_forms, proofs/approvals
 
 // A release proves that no index is out of range.
 must only panic explicitly

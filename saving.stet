@@ -2,18 +2,14 @@
 
 part of ripple
 
-// Loading attaches each exception and makes each approval again, so a damaged or edited file can't
-// approve a case with an outcome that its rules don't give.
-data Saved {
+// What's saved. Loading attaches each exception and makes each approval again, so a damaged or
+// edited file can't approve a case with an outcome that its rules don't give.
+data Decisions {
   default_outcome: Text,
-  exceptions: List<Exception>?,
-  // Files from before rules could be amended have these instead.
-  corrections: List<Correction>?,
+  exceptions: List<Exception>,
   // These are oldest first.
   approvals: List<Approval>,
-} where (exceptions is none) != (corrections is none), "must have exceptions or corrections"
-
-Saved is Json { is_saved = true }
+}
 
 // `case` is the one that prompted it.
 data Exception {
@@ -32,10 +28,13 @@ pub Inconsistent is Shown {
 }
 
 // Returns the rules and all of their approved cases as JSON, which `from_json` reads.
-pub fn Rules.to_json(self) -> Text { json.encode(@decisions()) }
+pub fn Rules.to_json(self) -> Text { json.encode(Saved.current(@decisions()).into_fields()) }
 
 pub fn Rules.from_json(source: [u8]) -> Rules fails json.Error | Inconsistent {
-  json.decode_saved<Saved>(source).replay()
+  match json.decode_saved<Saved>(source) {
+    :current(saved) => saved.replay()
+    :older(saved) => saved.replay()
+  }
 }
 
 // The decisions that are saved always load, and give the same rules and the same approvals, in
@@ -47,16 +46,19 @@ pub proof fn saved_rules_load_again(rules: Rules, case: Case, outcome: Str) {
 }
 
 // Whether these are the decisions behind the rules, with none left out and none made up.
-spec fn Saved.describes(self, rules: Rules) -> Bool {
+spec fn Decisions.describes(self, rules: Rules) -> Bool {
   @default_outcome == rules.tree.rules[0].outcome
-    and (if @exceptions is some(exceptions) { lists(exceptions, rules.tree.rules) })
-    and (if @corrections is some(corrections) { made(corrections, rules.tree.rules) })
-    and every case: Case {
-      every outcome: Text {
-        is_corrected = @corrections is some(corrections) and corrects(corrections, case, outcome)
-        rules.is_approved(case, outcome) == (is_corrected or approves(@approvals, case, outcome))
-      }
+    and lists(@exceptions, rules.tree.rules)
+    and rules.approves_just(@approvals)
+}
+
+// Whether these are all of the approvals, in any order.
+spec fn Rules.approves_just(self, approvals: [Approval]) -> Bool {
+  every case: Case {
+    every outcome: Text {
+      @is_approved(case, outcome) == approves(approvals, case, outcome)
     }
+  }
 }
 
 // Whether the rules after the default are these exceptions.
@@ -70,8 +72,8 @@ spec fn lists(exceptions: [Exception], rules: [Rule]) -> Bool {
   }
 }
 
-fn Rules.decisions(self) -> Saved {
-  claim result.describes(self) and result.corrections is none
+fn Rules.decisions(self) -> Decisions {
+  claim result.describes(self)
   claim identical(result.approvals.map(each => each.case), @approved_cases())
 
   var approvals = List<Approval>()
@@ -93,35 +95,28 @@ fn Rules.decisions(self) -> Saved {
     is_withdrawn: rule.is_withdrawn,
   })
 
-  Saved { default_outcome: @all()[0].outcome, exceptions, corrections: none, approvals }
+  Decisions { default_outcome: @all()[0].outcome, exceptions, approvals }
 }
 
-fn Saved.replay(take self) -> Rules fails Inconsistent {
+fn Decisions.replay(take self) -> Rules fails Inconsistent {
   claim if succeeds { @describes(result) }
 
   // What was saved always loads, as the same tree.
   claim every original: Rules {
-    if @describes(original) and (@corrections is none or original.is_as_corrected()) {
-      succeeds and identical(result.all(), original.all())
-    }
+    if @describes(original) { succeeds and identical(result.all(), original.all()) }
   }
 
-  claim if succeeds and @corrections is none and @approvals.all_distinct(each => each.case) {
+  claim if succeeds and @approvals.all_distinct(each => each.case) {
     identical(result.approved_cases(), @approvals.map(each => each.case))
   }
 
-  var rules = match (@exceptions, @corrections) {
-    (some(exceptions), _) => restore(@default_outcome, exceptions)
-    (_, some(corrections)) => replay_corrections(@default_outcome, corrections)
-    else => panic("a file has one or the other")
-  }
-
+  var rules = restore(@default_outcome, @exceptions)
   prove every original: Rules {
-    if @describes(original) and (@corrections is none or original.is_as_corrected()) {
+    if @describes(original) {
       every each in @approvals { rules.judge(each.case) == each.outcome }
     }
   } by {
-    saved_approvals_are_right(self, original, rules)
+    saved_approvals_are_right(@approvals, original, rules)
   }
 
   rules.approve_all(take @approvals)
@@ -225,11 +220,11 @@ fn Rules.approve_all(edit self, take approvals: List<Approval>) fails Inconsiste
   }
 }
 
-proof fn saved_approvals_are_right(saved: Saved, original: Rules, rules: Rules) {
-  require saved.describes(original) and identical(rules.tree.rules, original.tree.rules)
-  claim every each in saved.approvals { rules.judge(each.case) == each.outcome }
+proof fn saved_approvals_are_right(approvals: [Approval], original: Rules, rules: Rules) {
+  require original.approves_just(approvals) and identical(rules.tree.rules, original.tree.rules)
+  claim every each in approvals { rules.judge(each.case) == each.outcome }
 
-  prove every each in saved.approvals { rules.judge(each.case) == each.outcome } by {
-    prove approves(saved.approvals, each.case, each.outcome)
+  prove every each in approvals { rules.judge(each.case) == each.outcome } by {
+    prove approves(approvals, each.case, each.outcome)
   }
 }
