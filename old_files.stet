@@ -12,6 +12,17 @@ data OldDecisions {
 // It stands for an exception, whose parent is found by making it again, and for an approval.
 data Correction { case: Case, outcome: Text, conditions: List<Condition> }
 
+spec fn Correction.exception_to(self, parent: RuleId) -> Exception {
+  Exception { parent, case: @case, outcome: @outcome, conditions: @conditions, is_withdrawn: false }
+}
+
+// Whether the rules after the default are these corrections, wherever each was attached.
+spec fn are_corrections_of(corrections: [Correction], rules: [Rule]) -> Bool {
+  rules.size == corrections.size + 1 and every at, each in corrections {
+    rules[at + 1].parent is some(parent) and each.exception_to(parent).describes(rules[at + 1])
+  }
+}
+
 // The approvals that these corrections make.
 spec fn approvals_by(corrections: [Correction]) -> [Approval] {
   corrections.map(each => Approval { case: each.case, outcome: each.outcome })
@@ -20,7 +31,7 @@ spec fn approvals_by(corrections: [Correction]) -> [Approval] {
 // Whether these are the decisions behind the rules, with none left out and none made up.
 spec fn OldDecisions.describes(self, rules: Rules) -> Bool {
   @default_outcome == rules.tree.rules[0].outcome
-    and made(@corrections, rules.tree.rules)
+    and are_corrections_of(@corrections, rules.tree.rules)
     and rules.approves_just(approvals_by(@corrections) + @approvals)
 }
 
@@ -54,30 +65,21 @@ spec fn Rules.is_as_corrected(self) -> Bool {
   }
 }
 
-spec fn grew(default_outcome: Str, corrections: [Correction], rules: Rules) -> Bool {
-  default_outcome == rules.tree.rules[0].outcome
-    and made(corrections, rules.tree.rules)
-    and rules.is_as_corrected()
-}
-
-// Whether each rule after the default has the case, outcome and conditions of one correction.
-spec fn made(corrections: [Correction], rules: [Rule]) -> Bool {
-  rules.size == corrections.size + 1 and every at, each in corrections {
-    identical(rules[at + 1].cornerstone, each.case)
-      and rules[at + 1].outcome == each.outcome
-      and identical(rules[at + 1].conditions, each.conditions)
-      and not rules[at + 1].is_withdrawn
-  }
+// Whether the rules are what this default and these corrections led to, with no other change.
+spec fn Rules.was_built_by(self, default_outcome: Str, corrections: [Correction]) -> Bool {
+  default_outcome == @tree.rules[0].outcome
+    and are_corrections_of(corrections, @tree.rules)
+    and @is_as_corrected()
 }
 
 fn replay_corrections(default_outcome: Str, corrections: [Correction]) -> Rules fails Inconsistent {
   claim if succeeds {
-    result.all()[0].outcome == default_outcome and made(corrections, result.all())
+    result.all()[0].outcome == default_outcome and are_corrections_of(corrections, result.all())
   }
 
   claim if succeeds { result.approves_just(approvals_by(corrections)) }
   claim every original: Rules {
-    if grew(default_outcome, corrections, original) {
+    if original.was_built_by(default_outcome, corrections) {
       succeeds and identical(result.tree.rules, original.tree.rules)
     }
   }
@@ -85,16 +87,16 @@ fn replay_corrections(default_outcome: Str, corrections: [Correction]) -> Rules 
   var rules = Rules(default_outcome)
   for at, each in corrections {
     invariant rules.tree.rules[0].outcome == default_outcome
-      and made(corrections[..at], rules.tree.rules)
+      and are_corrections_of(corrections[..at], rules.tree.rules)
 
     // So far, just the corrected cases are approved.
     invariant rules.approves_just(approvals_by(corrections[..at]))
     invariant every original: Rules {
-      if grew(default_outcome, corrections, original) { is_start_of(rules, original) }
+      if original.was_built_by(default_outcome, corrections) { is_start_of(rules, original) }
     }
 
     prove every original: Rules {
-      if grew(default_outcome, corrections, original) { is_next(each, rules, original) }
+      if original.was_built_by(default_outcome, corrections) { is_next(each, rules, original) }
     } by {
       next_correction_is_accepted(each, rules, original)
     }

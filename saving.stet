@@ -48,7 +48,7 @@ pub proof fn saved_rules_load_again(rules: Rules, case: Case, outcome: Str) {
 // Whether these are the decisions behind the rules, with none left out and none made up.
 spec fn Decisions.describes(self, rules: Rules) -> Bool {
   @default_outcome == rules.tree.rules[0].outcome
-    and lists(@exceptions, rules.tree.rules)
+    and are_exceptions_of(@exceptions, rules.tree.rules)
     and rules.approves_just(@approvals)
 }
 
@@ -62,14 +62,17 @@ spec fn Rules.approves_just(self, approvals: [Approval]) -> Bool {
 }
 
 // Whether the rules after the default are these exceptions.
-spec fn lists(exceptions: [Exception], rules: [Rule]) -> Bool {
-  rules.size == exceptions.size + 1 and every at, each in exceptions {
-    rules[at + 1].parent == each.parent
-      and identical(rules[at + 1].cornerstone, each.case)
-      and rules[at + 1].outcome == each.outcome
-      and identical(rules[at + 1].conditions, each.conditions)
-      and rules[at + 1].is_withdrawn == each.is_withdrawn
-  }
+spec fn are_exceptions_of(exceptions: [Exception], rules: [Rule]) -> Bool {
+  rules.size == exceptions.size + 1
+    and every at, each in exceptions { each.describes(rules[at + 1]) }
+}
+
+spec fn Exception.describes(self, rule: Rule) -> Bool {
+  rule.parent == @parent
+    and identical(rule.cornerstone, @case)
+    and rule.outcome == @outcome
+    and identical(rule.conditions, @conditions)
+    and rule.is_withdrawn == @is_withdrawn
 }
 
 fn Rules.decisions(self) -> Decisions {
@@ -126,13 +129,14 @@ fn Decisions.replay(take self) -> Rules fails Inconsistent {
 // Returns rules with these exceptions, and no approved case.
 fn restore(default_outcome: Str, exceptions: [Exception]) -> Rules fails Inconsistent {
   claim if succeeds {
-    result.tree.rules[0].outcome == default_outcome and lists(exceptions, result.tree.rules)
+    result.tree.rules[0].outcome == default_outcome
+      and are_exceptions_of(exceptions, result.tree.rules)
   }
 
   claim if succeeds { result.approved_cases().is_empty() }
   claim every original: Rules {
     if original.tree.rules[0].outcome == default_outcome
-        and lists(exceptions, original.tree.rules) {
+        and are_exceptions_of(exceptions, original.tree.rules) {
       succeeds and identical(result.tree.rules, original.tree.rules)
     }
   }
@@ -140,7 +144,7 @@ fn restore(default_outcome: Str, exceptions: [Exception]) -> Rules fails Inconsi
   var restored = Tree(default_outcome)
   for at, each in exceptions {
     invariant restored.rules[0].outcome == default_outcome
-      and lists(exceptions[..at], restored.rules)
+      and are_exceptions_of(exceptions[..at], restored.rules)
 
     if each.refusal(restored.rules) is some(refusal) {
       fail Inconsistent { case: each.case, refusal }
