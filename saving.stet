@@ -170,58 +170,62 @@ fn Rules.approve_all(edit self, take approvals: List<Approval>) fails Inconsiste
   claim succeeds == every each in approvals { (old self).judge(each.case) == each.outcome }
   claim identical(@tree, old @tree)
   claim if succeeds {
-    every case: Case {
-      every outcome: Text {
-        @is_approved(case, outcome)
-          == ((old self).is_approved(case, outcome) or approves(approvals, case, outcome))
-      }
-    }
-  }
-
-  claim if succeeds
-      and (old self).approved_cases().is_empty()
-      and approvals.all_distinct(each => each.case) {
-    identical(@approved_cases(), approvals.map(each => each.case))
+    @adds_all(old self, approvals) and @keeps_order(old self, approvals)
   }
 
   var matcher = Matcher(@tree.rules)
   for at, each in take approvals {
-    invariant if (old self).approved_cases().is_empty()
-        and (old approvals).all_distinct(done => done.case) {
-      @approved_cases().size == at and every done in 0..at {
-        identical(@approved_cases()[done], (old approvals)[done].case)
-      }
-    }
+    invariant identical(@tree, old @tree) and @adds_all(old self, (old approvals)[..at])
+    invariant @keeps_order(old self, (old approvals)[..at])
 
-    // The rules stay as they were, and so far just the listed cases have been added.
-    invariant identical(@tree, old @tree) and every case: Case {
-      every outcome: Text {
-        @is_approved(case, outcome)
-          == ((old self).is_approved(case, outcome)
-            or approves((old approvals)[..at], case, outcome))
-      }
-    }
-
-    // This pass adds one approval to those made so far. Saying so keeps the search short.
-    prove every case: Case {
-      every outcome: Text {
-        approves((old approvals)[..at + 1], case, outcome)
-          == (approves((old approvals)[..at], case, outcome)
-            or (case == each.case and outcome == each.outcome))
-      }
-    }
-
-    proof cases.identical_to(each.case)
-    prove if (old self).approved_cases().is_empty()
-        and (old approvals).all_distinct(done => done.case) {
-      not @approved_cases().has(each.case)
-    }
-
+    proof next_approval(old approvals, at)
+    proof next_case_is_new(self, old self, old approvals, at)
     spot = @tree.find_spot_with_matcher(edit matcher, each.case)
     @approve_at(spot, each.case, each.outcome) catch refusal {
       fail Inconsistent { case: each.case, refusal }
     }
   }
+}
+
+// Whether the approvals are those of `before` and these, with none lost and no other added.
+spec fn Rules.adds_all(self, before: Rules, approvals: [Approval]) -> Bool {
+  every case: Case {
+    every outcome: Text {
+      @is_approved(case, outcome)
+        == (before.is_approved(case, outcome) or approves(approvals, case, outcome))
+    }
+  }
+}
+
+// Whether the approved cases are these, in order, if `before` had none and none is listed twice.
+spec fn Rules.keeps_order(self, before: Rules, approvals: [Approval]) -> Bool {
+  if before.approved_cases().is_empty() and approvals.all_distinct(each => each.case) {
+    @approved_cases().size == approvals.size
+      and every at, each in approvals { identical(@approved_cases()[at], each.case) }
+  }
+}
+
+// Each item of a list adds one approval to those before it. Saying so keeps the search short.
+proof fn next_approval(approvals: [Approval], at: Int) {
+  require 0 <= at < approvals.size
+  claim every case: Case {
+    every outcome: Text {
+      approves(approvals[..at + 1], case, outcome)
+        == (approves(approvals[..at], case, outcome)
+          or (case == approvals[at].case and outcome == approvals[at].outcome))
+    }
+  }
+}
+
+proof fn next_case_is_new(rules: Rules, before: Rules, approvals: [Approval], at: Int) {
+  require 0 <= at < approvals.size and rules.keeps_order(before, approvals[..at])
+  claim if before.approved_cases().is_empty()
+      and approvals[..at + 1].all_distinct(each => each.case) {
+    approvals[..at].all_distinct(each => each.case)
+      and not rules.approved_cases().has(approvals[at].case)
+  }
+
+  cases.identical_to(approvals[at].case)
 }
 
 proof fn saved_approvals_are_right(approvals: [Approval], original: Rules, rules: Rules) {
