@@ -1,6 +1,8 @@
 // Times forgetting a feature of 100,000 cases that each take long to judge.
 
-import ripple { Case, Condition, Rules, Test }
+import ripple { Case, Condition, Rules }
+import ./support/timing { limited }
+import ./support/trees { Layout, grow }
 
 const case_count = 100_000
 const rule_count = 5_000
@@ -20,24 +22,19 @@ fn nth_case(at: Int) -> Case {
   case
 }
 
-// By `at_least` every rule is an exception to the one before it, and by `equals` they're all
-// exceptions to the default. The oldest rule tests a record number, but its case is taken back.
-fn grown_rules(is_deep: Bool) -> Rules {
+// The oldest rule tests a record number, but its case is taken back.
+fn grown_rules(layout: Layout) -> Rules {
   var rules = Rules("usual")
   odd = Case.of([("record", :text("odd")), ("odd", :flag(true))])
   _ = rules.correct(odd, "odd", [Condition("record", :present), Condition("odd", :present)])
   rules.take_back(odd)
-  for n in 1..=rule_count {
-    test: Test = if is_deep { :at_least(F64(n)) } else { :equals(:number(F64(n))) }
-    _ = rules.correct(Case.of([("n", :number(F64(n)))]), "{n}", [Condition("n", test)])
-  }
-
+  grow(edit rules, layout, rule_count)
   rules
 }
 
-fn forget_records(is_deep: Bool) {
-  var rules = grown_rules(is_deep)
-  (spot, outcome) = if is_deep { (rule_count + 1, "{rule_count}") } else { (0, "usual") }
+fn forget_records(layout: Layout) {
+  var rules = grown_rules(layout)
+  (spot, outcome) = if layout is :deep { (rule_count + 1, "{rule_count}") } else { (0, "usual") }
   var expected = copy rules.approved_at(spot)
   for at in 0..case_count {
     var case = nth_case(at)
@@ -46,15 +43,10 @@ fn forget_records(is_deep: Bool) {
     expected.push(nth_case(at))
   }
 
-  start = Clock.monotonic()
-  rules.forget("record")
-  taken = Clock.monotonic() - start
-  Console.print("forget a feature in a {if is_deep { "deep" } else { "wide" }} tree: {taken}")
-  if taken > time_limit { panic("that took too long") }
+  limited("forget a feature in a {layout.name} tree", time_limit, () => rules.forget("record"))
   if rules.approved_at(spot) != expected { panic("the cases weren't all shortened, in order") }
 }
 
 fn main() {
-  forget_records(is_deep: true)
-  forget_records(is_deep: false)
+  for layout in Layout.all { forget_records(layout) }
 }

@@ -3,6 +3,8 @@
 
 import ripple { Case, Condition, Rules }
 import ./support/refusals { refusal_of }
+import ./support/timing { best_of, time_of }
+import ./support/trees { numbered }
 
 const few = 50
 const many = 50_000
@@ -23,8 +25,6 @@ type Call =
   | correct_conflict
   | correct_no_conditions
   | correct_not_met
-
-fn numbered(n: Int) -> Case { Case.of([("n", :number(F64(n)))]) }
 
 // Makes a call, and returns whether it ended as it should. `known` is an approved case, and `new`
 // isn't.
@@ -52,25 +52,22 @@ fn Call.make(self, edit rules: Rules, known: Case, new: Case) -> Bool {
   }
 }
 
-// Takes the best of several rounds, so that a busy machine doesn't fail the test.
 fn Call.time(self, approved_count: Size) -> Duration {
   var rules = Rules("usual")
   for n in 0..approved_count { rules.approve(numbered(n), "usual") }
 
   // A search from either end would have far to go to find this one.
   known = numbered(approved_count / 2)
-  var best = 1h, next = approved_count
-  for _ in 0..5 {
-    start = Clock.monotonic()
-    for _ in 0..200 {
-      if not @make(edit rules, known, numbered(next)) { panic("a call ended the wrong way") }
-      next += 1
-    }
-
-    best = min(best, Clock.monotonic() - start)
-  }
-
-  best
+  var next = approved_count
+  best_of(
+    5,
+    () => time_of(
+      () => for _ in 0..200 {
+        if not @make(edit rules, known, numbered(next)) { panic("a call ended the wrong way") }
+        next += 1
+      }
+    ),
+  )
 }
 
 fn main() -> u8 {

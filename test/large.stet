@@ -1,7 +1,9 @@
 // Runs the package on far more cases than an expert would review, and times each part.
 
 import random
-import ripple { Approval, Case, Change, Condition, Rules, Test }
+import ripple { Approval, Case, Change, Condition, Rules }
+import ./support/timing { limited, timed }
+import ./support/trees { Layout, grow, numbered }
 
 const case_count = 100_000
 const rule_count = 5_000
@@ -39,23 +41,14 @@ fn teach(edit rules: Rules, case: Case, outcome: Str) {
   panic("all of the offers together are always accepted")
 }
 
-fn timed<E>(what: Str, work: fn() fails E) fails E {
-  start = Clock.monotonic()
-  work()
-  Console.print("{what}: {Clock.monotonic() - start}")
-}
-
-// Gives each number its own outcome. By `at_least` every rule is an exception to the one before it,
-// and by `equals` they're all exceptions to the default.
-fn grow_one_way(is_deep: Bool) {
+fn grow_print_and_reload(layout: Layout) {
   var rules = Rules("0")
-  for n in 1..=rule_count {
-    test: Test = if is_deep { :at_least(F64(n)) } else { :equals(:number(F64(n))) }
-    _ = rules.correct(Case.of([("n", :number(F64(n)))]), "{n}", [Condition("n", test)])
+  grow(edit rules, layout, rule_count)
+  depth = rules.explain(numbered(rule_count)).size - 1
+  if depth != (if layout is :deep { rule_count } else { 1 }) {
+    panic("the tree has the wrong shape")
   }
 
-  depth = rules.explain(Case.of([("n", :number(F64(rule_count)))])).size - 1
-  if depth != (if is_deep { rule_count } else { 1 }) { panic("the tree has the wrong shape") }
   if "{rules}".lines().size != rule_count + 1 { panic("a rule is missing") }
   if Rules.from_json(rules.to_json()) != rules { panic("the rules didn't read back") }
 }
@@ -63,12 +56,6 @@ fn grow_one_way(is_deep: Bool) {
 // NOTES.md allows these calls a few seconds. This leaves room for a slow machine, and still catches
 // one that's quadratic, which would take minutes.
 const time_limit = 10s
-
-fn limited<E>(what: Str, work: fn() fails E) fails E {
-  start = Clock.monotonic()
-  timed(what, work)
-  if Clock.monotonic() - start > time_limit { panic("that took too long") }
-}
 
 // Moves every case to rule 1 and back, and then takes back the approvals that cost the most.
 fn change_every_case(cases: [Case]) {
@@ -79,16 +66,25 @@ fn change_every_case(cases: [Case]) {
 
   everything = [Condition("same 0", :present)]
   var changes = List<Change>()
-  limited("preview amending all", () => changes = rules.preview_amendment(1, everything))
+  limited(
+    "preview amending all",
+    time_limit,
+    () => changes = rules.preview_amendment(1, everything),
+  )
   limited(
     "amend all",
+    time_limit,
     () => rules.amend(1, everything, changes.reversed().map(each => each.consent())),
   )
   if rules.approved_at(1) != cases { panic("the cases didn't all move, in order") }
 
-  limited("preview withdrawing all", () => changes = rules.preview_withdrawal(1))
-  limited("withdraw all", () => rules.withdraw(1, changes.map(each => each.consent())))
-  limited("take back the oldest 1,000", () => for case in cases[..1000] { rules.take_back(case) })
+  limited("preview withdrawing all", time_limit, () => changes = rules.preview_withdrawal(1))
+  limited("withdraw all", time_limit, () => rules.withdraw(1, changes.map(each => each.consent())))
+  limited(
+    "take back the oldest 1,000",
+    time_limit,
+    () => for case in cases[..1000] { rules.take_back(case) },
+  )
   if rules.approved_at(0) != cases[1000..] { panic("the wrong cases are left") }
   if Rules.from_json(rules.to_json()) != rules { panic("the rules didn't read back") }
 }
@@ -99,19 +95,17 @@ fn withdraw_from_wide_tree() {
   _ = rules.correct(Case.of([("m", :number(0.0))]), "m", [Condition("m", :present)])
   for n in 1..case_count { rules.approve(Case.of([("m", :number(F64(n)))]), "m") }
 
-  for n in 1..=rule_count {
-    value = ripple.Value.number(F64(n))
-    _ = rules.correct(Case.of([("n", value)]), "{n}", [Condition("n", :equals(value))])
-  }
-
+  grow(edit rules, :wide, rule_count)
   consent = rules.approved_at(1).map(case => Approval { case, outcome: "0" })
   timed("withdraw all, past {rule_count} rules", () => rules.withdraw(1, consent))
   if rules.approved_at(0).size != case_count { panic("the cases didn't all move") }
 }
 
 fn main() {
-  timed("grow, print and reload a deep tree", () => grow_one_way(is_deep: true))
-  timed("grow, print and reload a wide tree", () => grow_one_way(is_deep: false))
+  for layout in Layout.all {
+    timed("grow, print and reload a {layout.name} tree", () => grow_print_and_reload(layout))
+  }
+
   withdraw_from_wide_tree()
 
   var rng = random.new(1), cases = List<Case>()

@@ -2,6 +2,7 @@
 // both, but not one of them once for each of the other.
 
 import ripple { Case, Rules, Value }
+import ./support/timing { best_of, time_of }
 
 const approved_count = 20_000
 const few = 5
@@ -28,22 +29,20 @@ fn message(kind: Kind, first: Int, size: Size) -> Case {
   case
 }
 
-// Makes each call that takes a case. This is the best of several rounds, so that a busy machine
-// doesn't fail the test.
-fn time_calls(approved: Rules, case: Case) -> Duration {
-  var best = 1h
-  for _ in 0..3 {
-    var rules = copy approved
-    start = Clock.monotonic()
-    rules.approve(case, Text(rules.judge(case)))
-    rules.take_back(case)
-    offers = rules.offers(case, "spam")
-    id = rules.correct(case, "spam", offers.map(offer => offer.condition))
-    if rules.explain(case) != [0, id] { panic("the case wasn't corrected") }
-    best = min(best, Clock.monotonic() - start)
-  }
+// Makes each call that takes a case.
+fn make_calls(edit rules: Rules, case: Case) {
+  rules.approve(case, Text(rules.judge(case)))
+  rules.take_back(case)
+  offers = rules.offers(case, "spam")
+  id = rules.correct(case, "spam", offers.map(offer => offer.condition))
+  if rules.explain(case) != [0, id] { panic("the case wasn't corrected") }
+}
 
-  best
+fn time_calls(approved: Rules, case: Case) -> Duration {
+  best_of(3, () => {
+    var rules = copy approved
+    time_of(() => make_calls(edit rules, case))
+  })
 }
 
 fn main() -> u8 {

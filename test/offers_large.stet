@@ -1,6 +1,7 @@
 // Times the offers for a long message, with 100,000 others approved.
 
 import ripple { Case, Condition, Offer, Rules, Test }
+import ./support/timing { limited }
 
 // NOTES.md allows a few seconds. This leaves room for a slow machine, and still catches a pass over
 // the approved cases for each word, which takes over a minute.
@@ -33,11 +34,8 @@ fn main() {
   var long = Case { features: Map() }
   for word in 1..=10_000 { long.features["w{word}"] = :number(1.0) }
 
-  start = Clock.monotonic()
-  offers = rules.offers(long, "spam")
-  taken = Clock.monotonic() - start
-  Console.print("offers for 10,000 words: {taken}")
-
+  var offers = List<Offer>()
+  limited("offers for 10,000 words", time_limit, () => offers = rules.offers(long, "spam"))
   if offers.size != 60_000
       or offers[..10_000] != offers_by_word(:at_most(1.0), 99_900)
       or offers[10_000..20_000] != offers_by_word(:at_least(1.0), 99_800)
@@ -46,6 +44,4 @@ fn main() {
       ) {
     panic("those are the wrong offers")
   }
-
-  if taken > time_limit { panic("that took too long") }
 }

@@ -1,6 +1,7 @@
 // Times moving 100,000 cases past 5,000 exceptions that share nine of their ten conditions.
 
 import ripple { Case, Change, Condition, Rules }
+import ./support/timing { limited }
 
 const case_count = 100_000
 const rule_count = 5_000
@@ -9,15 +10,7 @@ const rule_count = 5_000
 // shared conditions again for each rule, which takes most of a minute.
 const time_limit = 10s
 
-fn limited<E>(what: Str, work: fn() fails E) fails E {
-  start = Clock.monotonic()
-  work()
-  taken = Clock.monotonic() - start
-  Console.print("{what}: {taken}")
-  if taken > time_limit { panic("that took too long") }
-}
-
-fn numbered(n: Int) -> Case {
+fn unrecorded(n: Int) -> Case {
   var case = Case { features: Map() }
   for column in 0..18 { case.features["f{column}"] = :text("same") }
 
@@ -26,7 +19,7 @@ fn numbered(n: Int) -> Case {
 }
 
 fn recorded(i: Int) -> Case {
-  var case = numbered(-i)
+  var case = unrecorded(-i)
   case.features["record"] = :text("R-{i}")
   case
 }
@@ -39,7 +32,11 @@ fn wide_rules() -> Rules {
 
   shared = List.filled_by(9, column => Condition("f{column}", :equals(:text("same"))))
   for k in 1..=rule_count {
-    _ = rules.correct(numbered(k), "{k}", copy shared + [Condition("n", :equals(:number(F64(k))))])
+    _ = rules.correct(
+      unrecorded(k),
+      "{k}",
+      copy shared + [Condition("n", :equals(:number(F64(k))))],
+    )
   }
 
   rules
@@ -47,7 +44,7 @@ fn wide_rules() -> Rules {
 
 fn withdraw_and_load(take rules: Rules) {
   var changes = List<Change>()
-  limited("preview", () => changes = rules.preview_withdrawal(1))
+  limited("preview", time_limit, () => changes = rules.preview_withdrawal(1))
   expected = List.filled_by(case_count, i => Change {
     case: recorded(i),
     approved_outcome: "odd",
@@ -56,18 +53,18 @@ fn withdraw_and_load(take rules: Rules) {
 
   if changes != expected { panic("those are the wrong changes") }
 
-  limited("withdraw", () => rules.withdraw(1, changes.map(change => change.consent())))
+  limited("withdraw", time_limit, () => rules.withdraw(1, changes.map(change => change.consent())))
   saved = rules.to_json()
   var loaded = Rules("")
-  limited("load", () => loaded = Rules.from_json(saved))
+  limited("load", time_limit, () => loaded = Rules.from_json(saved))
   if loaded != rules { panic("the rules didn't read back") }
 }
 
 fn forget_records(take rules: Rules) {
-  last = rules.correct(numbered(0), "odd", [Condition("n", :at_most(0.0))])
-  limited("forget", () => rules.forget("record"))
+  last = rules.correct(unrecorded(0), "odd", [Condition("n", :at_most(0.0))])
+  limited("forget", time_limit, () => rules.forget("record"))
   if last != rule_count + 2
-      or rules.approved_at(last) != List.filled_by(case_count, i => numbered(-i)) {
+      or rules.approved_at(last) != List.filled_by(case_count, i => unrecorded(-i)) {
     panic("the cases didn't all move, in order")
   }
 }

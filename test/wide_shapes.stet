@@ -3,6 +3,7 @@
 
 import random
 import ripple { Case, Condition, Rules }
+import ./support/timing { best_of, time_of }
 
 const case_count = 10_000
 const rule_count = 2_500
@@ -31,7 +32,7 @@ fn Shape.exception(self, k: Int) -> List<Condition> {
   List.filled_by(10 - own.size, column => Condition("f{column}", :equals(:text("same")))) + own
 }
 
-fn numbered(n: ripple.Number) -> Case {
+fn coded(n: ripple.Number) -> Case {
   var case = Case { features: Map() }
   for column in 0..9 { case.features["f{column}"] = :text("same") }
 
@@ -42,7 +43,7 @@ fn numbered(n: ripple.Number) -> Case {
 
 // Its number falls between those of the exceptions.
 fn Shape.approved(self, i: Int) -> Case {
-  var case = numbered(F64(i * 7 % rule_count) + 0.5)
+  var case = coded(F64(i * 7 % rule_count) + 0.5)
   case.features["i"] = :number(F64(i))
   case.features["record"] = :text("R-{i}")
   if self is :shared_condition { case.features["f8"] = :text("other") }
@@ -58,7 +59,7 @@ fn Shape.rules(self) -> Rules {
   for i in 1..case_count { rules.approve(@approved(i), "odd") }
 
   for k in 1..=rule_count {
-    var case = numbered(F64(k)), conditions = @exception(k)
+    var case = coded(F64(k)), conditions = @exception(k)
     case.features["w{k}"] = :flag(true)
     rng.shuffle(edit conditions)
     _ = rules.correct(case, "{k}", conditions)
@@ -72,28 +73,27 @@ fn Shape.rules(self) -> Rules {
 // The calls take from a tenth to a third of that, whatever the machine.
 fn time_limit(rules: Rules) -> Duration {
   spot = if rules.all()[1].is_withdrawn { rule_count + 2 } else { 1 }
-  start = Clock.monotonic()
-  for case in rules.approved_at(spot)[..case_count / 20] {
-    if rules.all().count(rule => case.meets_all(rule.conditions)) != 3 {
-      panic("a case should meet just the default, rule 1 and the last rule")
+  sample = rules.approved_at(spot)[..case_count / 20]
+  taken = time_of(
+    () => for case in sample {
+      if rules.all().count(rule => case.meets_all(rule.conditions)) != 3 {
+        panic("a case should meet just the default, rule 1 and the last rule")
+      }
     }
-  }
+  )
 
-  (Clock.monotonic() - start) * 10
+  taken * 10
 }
 
-// Takes the best of several rounds, each with a fresh limit, so that a busy machine doesn't fail
-// the test.
+// Each round has a fresh limit, since the machine may have become busier.
 fn is_fast<E>(rules: Rules, call: fn(edit Rules) fails E) -> Bool fails E {
-  for _ in 0..3 {
+  overrun = best_of(3, () => {
     var trial = copy rules
     limit = time_limit(rules)
-    start = Clock.monotonic()
-    call(edit trial)
-    if Clock.monotonic() - start <= limit { return true }
-  }
+    max(time_of(() => call(edit trial)) - limit, 0s)
+  })
 
-  false
+  overrun == 0s
 }
 
 fn main() -> u8 {
