@@ -157,7 +157,7 @@ The proofs rest on the claims of Stet's own libraries, and are about calls that 
 - Printing, including the refusals' messages, that the outline leaves out withdrawn rules, that no name, text or outcome can break a line or hide one of the four invisible characters, and that printing the outline ends.
 - That a program which imports the package can be released. test/release.sh releases one that makes every call, and slow/release_each_call.sh releases one for each call by itself.
 
-tests/model.tests compares whole sessions with a plain model, with and without saving and loading between the steps. test/large.stet runs 100,000 cases and times changing them all, test/forget_large.stet times forgetting a feature of as many, test/offers_large.stet times the offers for a long case, and test/wide_large.stet times moving cases past 5,000 long exceptions. test/wide_shapes.stet tries other kinds of exception. test/growth.stet checks which calls keep their speed as cases are approved, and test/long_cases.stet that none multiplies a case's length by their number.
+tests/model.tests compares whole sessions with a plain model, with and without saving and loading between the steps. The programs in test/ try up to 100,000 cases and 5,000 rules, and each is named for the promise that it checks.
 
 ## What's checked at run time
 No index in the package can be out of range, which is proved. A panic checks that the id given to `approved_at` is a rule's, that a number given as a `Number` is finite, that a number which is being saved prints as valid JSON, and that no count overflows. A few more check the package's own bookkeeping, such as that every exception has a parent.
