@@ -1,8 +1,9 @@
 # ripple
 
-A Stet package for ripple-down rules. An expert who sorts cases can rarely state all the rules, but can say why one answer is wrong. Given a misjudged case and its right outcome, the package offers the features that separate it from the approved cases at that spot. The expert picks some, and they become an exception to the rule where the reasoning ended. A pick that would disturb an approved case is refused, with that case shown.
+This is a Stet package for ripple-down rules, which sort cases into outcomes and grow from an expert's corrections. An expert can rarely state all the rules, but can say why one answer is wrong. Given a misjudged case and its right outcome, the package offers the features that separate it from the cases that the expert has approved. The expert picks some, and they become an exception to the rule that gave the wrong answer. A pick that would change an approved case's outcome is refused, with that case shown.
 
-Add it to a program with `stet add PATH/TO/THIS/FOLDER local/ripple`.
+## Teaching the rules
+Make a project with `stet new DIR tool empty`, and add the package to it with `stet add PATH/TO/THIS/FOLDER local/ripple`. Put this in src/main.stet, and run it with `stet run`.
 
 ```stet
 import local/ripple { Case, Condition, Rules }
@@ -11,42 +12,84 @@ fn main() {
   dog = Case.of([("flies", :flag(false)), ("kg", :number(20.0))])
   crow = Case.of([("flies", :flag(true)), ("kg", :number(0.5))])
 
-  var rules = Rules("mammal")  // The default outcome.
+  // At first every case gets the default outcome. That's right for the dog, so approve it.
+  var rules = Rules("mammal")
   rules.approve(dog, "mammal")
 
-  // The crow is misjudged. This prints "flies = true" and "kg <= 0.5".
+  // It's wrong for the crow, so ask what separates the crow from the approved cases.
   offers = rules.offers(crow, "bird")
-  for offer in offers { Console.print("{offer.condition}") }
+  for offer in offers { Console.print("Offered: {offer.condition}") }
 
-  // This prints "that would disturb (flies = false, kg = 20), approved as mammal".
+  // The expert can write a condition too, but this one is also true of the dog.
   _ = rules.correct(crow, "bird", [Condition("kg", :below(50.0))]) catch refusal {
-    Console.print("{refusal}")
+    Console.print("Refused: {refusal}")
   }
 
-  _ = rules.correct(crow, "bird", [offers[0].condition])
-  Console.print("{rules.judge(crow)}, {rules.judge(dog)}")  // bird, mammal
+  id = rules.correct(crow, "bird", [offers[0].condition])
+  Console.print("Added rule {id}: {rules.all()[id]}")
+
+  // The saved text has the approved cases too, so they're still protected once it's loaded.
+  saved = rules.to_json()
+  loaded = Rules.from_json(saved)
+  Console.print("The crow is a {loaded.judge(crow)}, and the dog is a {loaded.judge(dog)}.")
 }
 ```
 
-demo/main.stet is a longer session.
+It prints this:
 
-The expert can change their mind too. An approved case keeps its outcome until they take it back, or consent to that very change:
+```text
+Offered: flies = true
+Offered: kg <= 0.5
+Refused: that would disturb (flies = false, kg = 20), approved as mammal
+Added rule 1: if flies = true then bird
+The crow is a bird, and the dog is a mammal.
+```
+
+The package touches no file itself. To keep the rules between runs, write that text with `io.save` and read it with `io.read`, and let your program's package.stet allow that file. demo/main.stet is a longer session.
+
+## Changing a rule, and forgetting a feature
+The expert can change their mind. An approved case keeps its outcome until they take it back, or consent to that very change. And before the saved rules go to someone else, they can have a feature such as a record number forgotten. This is another whole program:
 
 ```stet
-  // This prints "(flies = true, kg = 0.5) would go from bird to mammal".
-  lighter = [Condition("kg", :below(0.1))]
-  changes = rules.preview_amendment(1, lighter)
+import local/ripple { Case, Condition, Rules }
+
+fn main() {
+  patient = Case.of([("record", :text("R-102")), ("tsh", :number(6.0))])
+  var rules = Rules("normal")
+  id = rules.correct(patient, "high", [Condition("tsh", :above(4.5))])
+
+  stricter = [Condition("tsh", :above(6.5))]
+  changes = rules.preview_amendment(id, stricter)
   for change in changes {
     Console.print("{change.case} would go from {change.approved_outcome} to {change.new_outcome}")
   }
 
-  // Do this only once the expert has agreed to them.
-  rules.amend(1, lighter, changes.map(change => change.consent()))
+  // Do this only once the expert has agreed to those changes.
+  rules.amend(id, stricter, changes.map(change => change.consent()))
+  Console.print("{rules}")
+
+  rules.forget("record")
+  Console.print("Approved as normal: {rules.approved_at(0)}")
+}
 ```
 
-Before the saved rules go to someone else, `rules.forget("record")` removes a feature from the approved cases and from the case that prompted each rule. It leaves no value of that feature in a condition either. While a rule that isn't withdrawn holds one, as `record = "R-102"` does, forgetting is refused, so amend or withdraw that rule first. In a withdrawn rule, the condition becomes `record is present`.
+It prints this:
 
-Forgetting removes only that exact name. If a spreadsheet put U+FEFF before `record`, that's another feature, which prints as `"\ufeffrecord"` and has to be forgotten too. U+00AD, U+200B and U+2060 are also printed as escapes, and all four are saved as they are. Other names can still look alike, such as `record` with a Cyrillic letter for its `o`, so check the saved text for the values before you send it.
+```text
+(record = "R-102", tsh = 6) would go from high to normal
+0: by default normal
+  1: if tsh > 6.5 then high
+Approved as normal: [(tsh = 6)]
+```
+
+Forgetting removes the feature from the stored cases, which are the approved ones and the case that prompted each rule. It leaves no value of that feature in a condition either. While a rule that isn't withdrawn holds one, as `record = "R-102"` does, forgetting is refused, so amend or withdraw that rule first. In a withdrawn rule, the condition becomes `record is present`.
+
+## Cases and conditions
+A case has named features, and each is a `:text`, a `:flag` or a `:number`. Build one with `Case.of`, or read a plain object such as `{"flies":true,"kg":0.5}` with `json.decode_strict<Case>`. Two cases are identical if they have the same features with the same values, in any order.
+
+A condition tests one feature by `:equals`, `:differs`, `:below`, `:at_most`, `:at_least`, `:above`, `:present` or `:missing`. A feature that a case lacks passes only `:missing`.
+
+The reasoning about a case starts at the default rule, and follows the oldest exception whose conditions the case meets, until there is none. The rule where it ends is the case's *spot*, and gives the outcome.
 
 ## Calls
 | Call | What it does |
@@ -64,17 +107,14 @@ Forgetting removes only that exact name. If a spreadsheet put U+FEFF before `rec
 | `forget(name)` | Removes a feature from every stored case, and its values from the withdrawn rules, unless that would change an approved outcome or another rule holds a value of it. Approved cases that become identical count as one, in the oldest one's place. A case that's given later is taken as it is. |
 | `all()`, `approved_at(id)` | Return the rules, each with its `parent`, the `cornerstone` case that prompted it and whether it `is_withdrawn`, and the approved cases that end at one now. |
 | `"{rules}"` | Prints the tree as an outline, without the withdrawn rules. |
-| `to_json()`, `Rules.from_json(text)` | Save and load. Loading fails if a file approves a case with an outcome that its rules don't give, or has an exception that no call could have made. |
+| `to_json()`, `Rules.from_json(text)` | Save and load the rules and their approved cases. Loading fails if a file approves a case with an outcome that its rules don't give, or has an exception that no call could have made. |
 
 `consent` is a list of `Approval`s, each a case and its new outcome. It has to have exactly the changes that the call would make, but its order and any repeats don't matter.
 
 Files from before rules could be amended still load, and their corrected cases count as the oldest. Saving writes a new form, which that version refuses.
 
-A case has named features, each a `:text`, a `:flag` or a `:number`. A number is a finite F64, so check one from outside with `Number.of(x)`, and keep long ids as text, since two that round to the same number count as identical. `json.decode_strict<Case>` reads a plain object such as `{"flies":true,"kg":0.5}`. So does `json.decode`, but it reads any half of a surrogate pair as U+FFFD, which can also make two ids alike.
-
-A condition tests one feature by `:equals`, `:differs`, `:below`, `:at_most`, `:at_least`, `:above`, `:present` or `:missing`. A feature that a case lacks passes only `:missing`.
-
-A call that's refused fails with a `Refusal`:
+## Refusals
+A call that's refused fails with a `Refusal`, and changes nothing.
 
 | Refusal | Why |
 |-|-|
@@ -89,11 +129,28 @@ A call that's refused fails with a `Refusal`:
 | `:no_such_feature(name)` | No stored case has this feature and no condition holds a value of it, so there's nothing to forget. |
 | `:holds_value(id)` | This is the oldest rule that isn't withdrawn and holds a value of the feature. Amend or withdraw it, and forget again. |
 
-Judging looks only at the exceptions along one path. Approving, whether or not it's refused, doesn't slow down as more cases are approved. Offering and correcting look at each approved case at one rule. With 100,000 cases of 20 features at one rule, approving them all takes about 0.15 s, and offering and correcting there about 0.2 s. Offering reads each of their features once, however long the misjudged case is, which takes about 0.3 s if they have 100 each.
+## Limits
+**Numbers**
+- A number is a finite F64, so check one from outside with `Number.of(x)`.
+- A number that a float can't hold exactly is rounded when it's read from JSON. Keep long ids as text, since two that round to the same number count as identical.
 
-With as many cases, a preview takes about 0.3 s, an amendment or a withdrawal that changes them all 0.7 s, and taking back a thousand 0.6 s. The first three copy the approved cases, up to three times, and judge again each one that moves.
+**Names and texts**
+- Forgetting removes only the exact name. If a spreadsheet put U+FEFF before `record`, that's another feature, which prints as `"\ufeffrecord"` and has to be forgotten too. U+00AD, U+200B and U+2060 are also printed as escapes, and all four invisible characters are saved as they are.
+- Other names can still look alike, such as `record` with a Cyrillic letter for its `o`, so check the saved text for the values before you send it. A name with spaces inside it isn't quoted, so `a = 1 and b` prints like two conditions.
+- Loading reads half of a surrogate pair as U+FFFD, so two approvals in a file that another program wrote can become one. `json.decode<Case>` reads it that way too, but `json.decode_strict<Case>` refuses it.
 
-Forgetting a feature of 100,000 cases takes under a second, even with 5,000 rules. A case is judged again only if a rule on its way tests that feature, or has an exception that asks for it to be missing and would now apply.
+**Speed**
+
+Judging looks only at the exceptions along one path. Approving an ordinary case, whether or not it's refused, doesn't slow down as more cases are approved. These times are for 100,000 approved cases of 20 features:
+
+| Job | Time | What it does |
+|-|-|-|
+| Approving them all at one rule | About 0.15 s | It looks each case up by a fingerprint of its features. |
+| Offering and correcting at that rule | About 0.2 s, or 0.3 s for the offers if the cases have 100 features each | Both look at each approved case there. Offering reads each of their features once, however long the misjudged case is. |
+| A preview | About 0.3 s | It copies the approved cases, and judges again each one that moves. |
+| An amendment or a withdrawal that changes them all | About 0.7 s | It does what a preview does, and copies the cases up to three times. |
+| Taking back a thousand | About 0.6 s | It changes no rule, and judges no other case. |
+| Forgetting a feature | Under a second, even with 5,000 rules | It judges a case again only if a rule on its way tests that feature, or has an exception that asks for it to be missing and would now apply. |
 
 A preview, an amendment, a withdrawal, forgetting and loading all take longer if the cases that they judge have to get past many rules. They learn which of each rule's conditions the cases tend to fail, and try those first. So taking 100,000 cases past 5,000 exceptions to one rule takes 2 or 3 s, even if they share nine of their ten conditions. These trees are still slower, when all of those cases have to be judged:
 
@@ -103,8 +160,10 @@ A preview, an amendment, a withdrawal, forgetting and loading all take longer if
 | A chain of thousands of long rules, each an exception to the one before, which the cases follow to its end | About 13 s for 5,000 of ten conditions, and 2.5 s if they have one each |
 | Many more than 5,000 rules on the cases' way | It grows in proportion |
 
+Approving and loading also slow down if many cases are made to share a fingerprint, since those have to be compared with each other. With 17 features that are each `true` or 5e-324, loading 25,000 cases takes about 20 s, against under 0.1 s with 2 in place of 5e-324. So a file that was made to be slow can hold up a program that loads it.
+
 ## What's proved
-`stet prove --list-claims` lists the claims behind these. Cases are identical if they have the same features with the same values, in any order. A case's spot is the rule where its reasoning ends.
+`stet prove --list-claims` lists the claims behind these.
 
 **Approvals**
 - An approved case keeps its approval and its outcome until it's taken back or the expert consents to that very change. When one of its features is forgotten, both pass to the shorter case. The original is then no longer protected, so a later rule that tests that feature can change its outcome.
@@ -152,10 +211,11 @@ Saving lists the default outcome, the exceptions and the approvals, and writes t
 The proofs rest on the claims of Stet's own libraries, and are about calls that return. Memory and time aren't covered.
 
 ## What's only tested
-- The JSON of saved rules, cases and conditions, the order of the approved cases after loading an older file, and which decision a refused file is blamed on.
-- The form of each offer, such as `>=` and `<=` for a number, the order of offers that tie, that none is repeated, and that every feature is offered where nothing is approved yet.
-- Printing, including the refusals' messages, that the outline leaves out withdrawn rules, that no name, text or outcome can break a line or hide one of the four invisible characters, and that printing the outline ends.
-- That a program which imports the package can be released. test/release.sh releases one that makes every call, and slow/release_each_call.sh releases one for each call by itself.
+- Tests check the JSON of saved rules, cases and conditions, the order of the approved cases after loading an older file, and which decision a refused file is blamed on.
+- They check the form of each offer, such as `>=` and `<=` for a number, the order of offers that tie, that none is repeated, and that every feature is offered where nothing is approved yet.
+- They check printing. That includes the refusals' messages, that the outline leaves out withdrawn rules, that no name, text or outcome can break a line or hide one of the four invisible characters under Limits, and that printing the outline ends.
+- They check that a program which imports the package can be released. test/release.sh releases one that makes every call, and slow/release_each_call.sh releases one for each call by itself.
+- test/readme.sh runs both examples on this page, and compares what they print.
 
 tests/model.tests compares whole sessions with a plain model, with and without saving and loading between the steps. The programs in test/ try up to 100,000 cases and 5,000 rules, and each is named for the promise that it checks.
 

@@ -1,5 +1,5 @@
-// Checks that a call which is about one case doesn't slow down as more cases are approved. Only
-// finding offers, and testing a correction's conditions, have to look at the others.
+// Checks that a call which is about one case doesn't slow down as more ordinary cases are
+// approved. Only finding offers, and testing a correction's conditions, have to look at the others.
 
 import ripple { Case, Condition, Rules }
 import ./support/refusals { refusal_of }
