@@ -245,6 +245,9 @@ pub fn Rules.approve(edit self, case: Case, outcome: Str) fails Refusal {
 fn Rules.approve_at(edit self, spot: RuleId, case: Case, outcome: Str) fails Refusal {
   proved require spot == @spot(case)
   claim if succeeds { @adds_only(old self, case, outcome) }
+  claim if succeeds and not (old self).approved_cases().has(case) {
+    identical(@approved_cases(), (old self).approved_cases() + [case])
+  }
 
   proof approved_at_its_spot(self, case)
   given = @tree.rules[spot].outcome

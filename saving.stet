@@ -225,6 +225,7 @@ proof fn next_case_is_new(rules: Rules, before: Rules, approvals: [Approval], at
       and not rules.approved_cases().has(approvals[at].case)
   }
 
+  // `has` and `all_distinct` may compare two cases either way round.
   cases.identical_to(approvals[at].case)
 }
 
