@@ -175,9 +175,11 @@ fn Rules.approve_all(edit self, take approvals: List<Approval>) fails Inconsiste
 
   var matcher = Matcher(@tree.rules)
   for at, each in take approvals {
-    invariant identical(@tree, old @tree) and @adds_all(old self, (old approvals)[..at])
+    // So far just the listed cases have been added, in order, and the rules are as they were.
     invariant @keeps_order(old self, (old approvals)[..at])
+    invariant identical(@tree, old @tree) and @adds_all(old self, (old approvals)[..at])
 
+    // Saying what this pass adds keeps the search short.
     proof next_approval(old approvals, at)
     proof next_case_is_new(self, old self, old approvals, at)
     spot = @tree.find_spot_with_matcher(edit matcher, each.case)
@@ -205,7 +207,7 @@ spec fn Rules.keeps_order(self, before: Rules, approvals: [Approval]) -> Bool {
   }
 }
 
-// Each item of a list adds one approval to those before it. Saying so keeps the search short.
+// Each item of a list adds one approval to those before it.
 proof fn next_approval(approvals: [Approval], at: Int) {
   require 0 <= at < approvals.size
   claim every case: Case {
